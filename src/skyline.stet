@@ -1,0 +1,51 @@
+// What can be seen from the window. The view has no perspective, so the only sign of which street a
+// building is on is what it hides, and what hides it.
+import ./buildings { Building, lot_width }
+import ./plan { Era, Lot, Placement, lots_per_street }
+
+pub const width = lots_per_street * lot_width
+pub const height = 8
+pub const spot_count = width * height
+
+// One character's place in a picture, counted along each row from the bottom left.
+pub type Spot = Int where 0 <= it < spot_count
+
+// A character of a building. It doesn't say where the building stands.
+pub data Stroke { building: Building, glyph: Char }
+
+// What's at each spot, where none is open sky.
+pub type Picture = List<Stroke?> where it.size == spot_count
+
+// Returns what a building on this lot would show at a spot, if nothing hid it.
+pub fn stroke_at(building: Building, lot: Lot, spot: Spot) -> Stroke? {
+  Stroke { building, glyph: try building.glyph(spot % width - lot * lot_width, spot / width) }
+}
+
+pub spec fn fills(placement: Placement, era: Era, spot: Spot) -> Bool {
+  placement.stands_in(era) and stroke_at(placement.building, placement.lot, spot) is not none
+}
+
+pub fn seen_at(placements: [Placement], era: Era, spot: Spot) -> Stroke? {
+  // There's sky just where no building is, and anywhere else the nearest one shows.
+  claim (result is none) == every placement in placements { not fills(placement, era, spot) }
+  claim result is none or any shown in placements {
+    fills(shown, era, spot)
+      and result == stroke_at(shown.building, shown.lot, spot)
+      and every other in placements { not fills(other, era, spot) or shown.street <= other.street }
+  }
+
+  nearest = try placements
+    .filter(each => each.stands_in(era) and stroke_at(each.building, each.lot, spot) is not none)
+    .min_by(each => each.street)
+  stroke_at(nearest.building, nearest.lot, spot)
+}
+
+pub fn draw(placements: [Placement], era: Era) -> Picture {
+  claim every spot in 0..spot_count { result[spot] == seen_at(placements, era, spot) }
+
+  List.filled_by(spot_count, spot => seen_at(placements, era, spot))
+}
+
+pub fn shows(picture: Picture, building: Building) -> Bool {
+  picture.any(stroke => stroke?.building == building)
+}
