@@ -1,0 +1,48 @@
+// Judging an answer. A puzzle doesn't keep the history that it was made from, so the sketches are
+// all that an answer can be judged by.
+import ./buildings { Building }
+import ./plan { Era, Placement, Plan }
+import ./shoebox { Shoebox }
+import ./skyline { Picture, Spot, fills, seen_at, spot_count }
+
+// The player's answer is the order of `shoebox`, and `plan`.
+pub data Puzzle { shoebox: Shoebox, pieces: List<Building>, plan: Plan }
+
+// Returns the spots at which two pictures differ.
+pub fn differences(sketch: Picture, drawn: Picture) -> List<Spot> {
+  claim every spot in 0..spot_count { result.has(spot) == (sketch[spot] != drawn[spot]) }
+
+  var spots = List<Spot>()
+  for spot in 0..spot_count {
+    invariant every other in 0..spot_count {
+      spots.has(other) == (other < spot and sketch[other] != drawn[other])
+    }
+
+    if sketch[spot] != drawn[spot] { spots.push(spot) }
+  }
+
+  spots
+}
+
+pub spec fn reproduces(placements: [Placement], era: Era, sketch: Picture) -> Bool {
+  every spot in 0..spot_count { seen_at(placements, era, spot) == sketch[spot] }
+}
+
+pub fn Puzzle.matches(self, era: Era) -> Bool {
+  require era < @shoebox.sketches.size
+  claim result == reproduces(@plan.placements, era, @shoebox.sketches[era].picture)
+
+  skyline.draw(@plan.placements, era) == @shoebox.sketches[era].picture
+}
+
+pub fn Puzzle.is_solved(self) -> Bool {
+  claim result == every era in 0..@shoebox.sketches.size {
+    reproduces(@plan.placements, era, @shoebox.sketches[era].picture)
+  }
+
+  for era in 0..@shoebox.sketches.size {
+    if not @matches(era) { return false }
+  }
+
+  true
+}
