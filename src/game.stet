@@ -1,0 +1,114 @@
+// A puzzle in play: what's selected, what's in hand, and the moves that a player can make. This
+// module knows nothing about the screen.
+import ./buildings { Building }
+import ./plan { Era, Lot, Placement, Street, lots_per_street }
+import ./puzzle { Puzzle }
+import ./shoebox { Sketch }
+
+// Why a move was refused.
+pub type Refusal =
+  | lot_taken(occupant: Building, era: Era)
+  | span_would_break(Building)
+  | dated_sketch_stays
+  | nothing_to_undo
+
+data Snapshot { puzzle: Puzzle, era: Era, selected: Size }
+
+pub type Game {
+  pub readonly puzzle: Puzzle,
+  pub readonly era: Era = 0,
+  // A position in the puzzle's pieces.
+  pub readonly selected: Size = 0,
+  // The selected piece, while it's being moved. The plan doesn't change until it's put down.
+  pub readonly held: Placement? = none,
+  past: List<Snapshot> = [],
+}
+
+pub fn Game.new(take puzzle: Puzzle) -> Game { Game { puzzle } }
+
+pub fn Game.building(self) -> Building { @puzzle.pieces[@selected] }
+
+pub fn Game.sketch(self) -> read Sketch { @puzzle.shoebox.sketches[@era] }
+
+pub fn Game.year(self, era: Era) -> Int { @puzzle.shoebox.year(era) }
+
+pub fn Game.has_moves(self) -> Bool { not @past.is_empty() }
+
+// The plan as it would be if the piece in hand were put down, even on a lot that's taken.
+pub fn Game.preview(self) -> List<Placement> {
+  held = @held else return @puzzle.plan.placements
+  @puzzle.plan.placements.filter(placement => placement.building != held.building) + [held]
+}
+
+// Stops at the oldest and the newest.
+pub fn Game.go_to_era(edit self, era: Int) { @era = era.clamp(0, @puzzle.shoebox.last_era()) }
+
+// Wraps around at the ends of the list.
+pub fn Game.select(edit self, position: Int) { @selected = position.floor_mod(@puzzle.pieces.size) }
+
+fn Game.snapshot(self) -> Snapshot { Snapshot { puzzle: @puzzle, era: @era, selected: @selected } }
+
+// Swaps the current sketch with the one `step` eras away, and follows it there.
+pub fn Game.move_sketch(edit self, step: Int) {
+  target = @era + step
+  if target > @puzzle.shoebox.last_era() { return }
+  before = @snapshot()
+  if not @puzzle.shoebox.swap(@era, target) { fail Refusal.dated_sketch_stays }
+  @past.push(before)
+  @era = target
+}
+
+// A piece that's new to the plan stands only in the current era. For any other, the view turns to
+// an era in which it stands, so that the player can see it move.
+pub fn Game.pick_up(edit self) {
+  held = @puzzle.plan.find(@building())
+    else Placement { building: @building(), street: 0, lot: 0, first: @era, last: @era }
+  @era = @era.clamp(held.first, held.last)
+  @held = held
+}
+
+// Moves the piece in hand, unless that would take it off the edge of the plan.
+pub fn Game.carry(edit self, streets_back: Int, lots_right: Int) {
+  held = @held else return
+  street = Street.of(held.street + streets_back) else return
+  lot = Lot.of(held.lot + lots_right) else return
+  if lot + held.building.lots <= lots_per_street { @held = Placement { ..held, street, lot } }
+}
+
+pub fn Game.put_back(edit self) { @held = none }
+
+// If the lot is taken, the piece stays in hand.
+pub fn Game.put_down(edit self) {
+  held = @held else return
+  if @puzzle.plan.find(held.building) != held { @place(held) }
+  @held = none
+}
+
+pub fn lot_taken(wanted: Placement, occupant: Placement) -> Refusal {
+  :lot_taken(occupant.building, max(wanted.first, occupant.first))
+}
+
+fn Game.place(edit self, wanted: Placement) {
+  before = @snapshot()
+  @puzzle.plan.place(wanted) catch taken { fail lot_taken(wanted, taken.occupant) }
+  @past.push(before)
+}
+
+// Changes whether the selected building stands in the current era.
+pub fn Game.toggle_era(edit self) {
+  placement = @puzzle.plan.find(@building()) else return @pick_up()
+  if placement.first == @era == placement.last { return @remove() }
+  @place(placement.toggled(@era) else fail Refusal.span_would_break(placement.building))
+}
+
+pub fn Game.remove(edit self) {
+  if @puzzle.plan.find(@building()) is none { return }
+  @past.push(@snapshot())
+  @puzzle.plan.remove(@building())
+}
+
+pub fn Game.undo(edit self) {
+  Snapshot { puzzle, era, selected } = @past.pop() else fail Refusal.nothing_to_undo
+  (@puzzle, @era, @selected) = (puzzle, era, selected)
+  @held = none
+}
