@@ -3,11 +3,13 @@ import extra/term_ui as ui
 import extra/tui { Frame, Run, Style }
 import ./app { App }
 import ./game
+import ./ledger
 import ./panels { bad, faint, good, panel_stride, plain, strong }
 import ./words
 
 const page_columns = 80
 const min_rows = 24
+const footer_rows = 2
 
 pub fn show(edit app: App) {
   ui.intercept_keys(event => {
@@ -50,6 +52,9 @@ fn draw_desk(edit frame: Frame, current: game.Game) {
   frame.put_frame(0, 1, panels.picture_panel(title, strong, current.sketch().picture))
   frame.put_frame(panel_stride, 1, panels.answer_panel(current))
   frame.put_frame(2 * panel_stride, 1, panels.plan_panel(current))
+
+  top = 1 + panels.panel_rows
+  frame.put_frame(0, top, ledger.draw(current, page_columns, frame.rows - top - footer_rows))
 }
 
 fn status_line(app: App) -> (Text, Style) {

@@ -1,0 +1,112 @@
+// Draws the lower half of the desk: a timeline with a row for each building, and a portrait of the
+// selected one.
+import extra/tui { Frame, Run, Style }
+import ./evidence { Finding }
+import ./buildings
+import ./game { Game }
+import ./panels { bad, centered, faint, good, plain, strong, wash }
+import ./plan { Era, Placement }
+import ./skyline { Picture }
+
+const header_rows = 2
+const name_column = 2
+const place_column = 11
+const timeline_column = 22
+const era_columns = 5
+const portrait_column = 64
+const portrait_columns = 15
+
+pub table caption(finding: Finding) -> Str {
+  :seen    => "in view"
+  :absent  => "not there"
+  :unknown => "may be hidden"
+}
+
+pub fn draw(game: Game, columns: Size, rows: Size) -> Frame {
+  var frame = Frame.new((columns, rows))
+  skylines =
+    List.filled_by(game.puzzle.shoebox.sketches.size, era => { skyline.draw(game.preview(), era) })
+
+  draw_header(edit frame, game, skylines)
+
+  // If the buildings don't all fit, the selected one is kept near the middle.
+  count = game.puzzle.pieces.size
+  shown = min(count, rows - header_rows)
+  first = (game.selected - shown / 2).clamp(0, count - shown)
+  for row in 0..shown {
+    draw_row(edit frame, header_rows + row, game, first + row, skylines)
+  }
+
+  if first > 0 { frame.put(0, header_rows, "↑", faint) }
+  if first + shown < count { frame.put(0, rows - 1, "↓", faint) }
+
+  draw_portrait(edit frame, game)
+  frame
+}
+
+fn draw_header(edit frame: Frame, game: Game, skylines: [Picture]) {
+  frame.put(name_column, 1, "Building", faint)
+  frame.put(place_column, 1, "Stood at", faint)
+  for era, sketch in game.puzzle.shoebox.sketches {
+    column = timeline_column + era * era_columns
+    style = Style { reverse: era == game.era }
+    frame.put(column, 0, centered("{game.year(era)}", era_columns), style)
+    (mark, mark_style) = if skylines[era] == sketch.picture { ("✓", good) } else { ("✗", bad) }
+    frame.put_row(column, 1, [
+      Run { text: "{sketch.letter} ", style: strong },
+      Run { text: mark, style: mark_style },
+    ])
+  }
+}
+
+fn address(piece: Placement) -> Text {
+  last_lot = if piece.building.lots > 1 { "-{piece.lot + piece.building.lots}" } else { "" }
+  "{panels.street_name(piece.street)} {piece.lot + 1}{last_lot}"
+}
+
+fn draw_row(edit frame: Frame, row: Int, game: Game, position: Size, skylines: [Picture]) {
+  building = game.puzzle.pieces[position]
+  piece = game.preview().first_where(placement => placement.building == building)
+  is_selected = position == game.selected
+  if is_selected { frame.put(0, row, "►", strong) }
+  frame.put(
+    name_column,
+    row,
+    building.title.pad_end(place_column - name_column - 1),
+    wash(building),
+  )
+  frame.put(place_column, row, piece.map(placed => address(placed)) else "", plain)
+
+  for era, drawn in skylines {
+    column = timeline_column + era * era_columns
+    if piece is some(placed) and placed.stands_in(era) {
+      bar = if skyline.shows(drawn, building) { "▆" } else { "░" }
+      frame.put(column, row, bar.repeat(era_columns), Style { color: wash(building).background })
+    } else {
+      frame.put(column, row, centered("·", era_columns), faint)
+    }
+
+    if is_selected and era == game.era {
+      frame.put(column, row, "[", strong)
+      frame.put(column + era_columns - 1, row, "]", strong)
+    }
+  }
+}
+
+fn draw_portrait(edit frame: Frame, game: Game) {
+  building = game.building()
+  columns = building.lots * buildings.lot_width
+  left = portrait_column + (portrait_columns - columns) / 2
+  for y in 0..skyline.height {
+    for x in 0..columns {
+      glyph = building.glyph(x, y) else continue
+      frame.put(left + x, skyline.height - y, "{glyph}", wash(building))
+    }
+  }
+
+  finding = evidence.findings(game.puzzle.shoebox.sketches, building)[game.era]
+  lines = ["In sketch {game.sketch().letter}:", Text(caption(finding))]
+  for row, line in lines {
+    frame.put(portrait_column, skyline.height + 1 + row, centered(line, portrait_columns), plain)
+  }
+}
