@@ -6,10 +6,14 @@ import ./game { Game, Refusal }
 // A notice lasts until the next key.
 pub type Notice = refused(Refusal)
 
+// The desk has one sketch and the player's answer. The gallery has all of the sketches.
+pub type Screen = desk | gallery
+
 pub data App {
   level: Level,
   number: BoxNumber,
   game: Game,
+  screen: Screen = :desk,
   notice: Notice? = none,
   has_quit: Bool = false,
 }
@@ -27,7 +31,16 @@ fn App.dispatch(edit self, key: Key) {
   match key {
     :char('q') => @has_quit = true
     _ if @game.held is not none => @press_while_holding(key)
-    else => @press_on_desk(key)
+    :left => @game.go_to_era(@game.era - 1)
+    :right => @game.go_to_era(@game.era + 1)
+    :up => @game.select(@game.selected - 1)
+    :down => @game.select(@game.selected + 1)
+    :char('<' | ',') => @game.move_sketch(-1)
+    :char('>' | '.') => @game.move_sketch(1)
+    :char('u') => @game.undo()
+    _ if @screen is :desk => @press_on_desk(key)
+    :tab | :enter | :escape => @screen = :desk
+    else => {}
   }
 }
 
@@ -45,16 +58,10 @@ fn App.press_while_holding(edit self, key: Key) {
 
 fn App.press_on_desk(edit self, key: Key) {
   match key {
-    :left => @game.go_to_era(@game.era - 1)
-    :right => @game.go_to_era(@game.era + 1)
-    :up => @game.select(@game.selected - 1)
-    :down => @game.select(@game.selected + 1)
-    :char('<' | ',') => @game.move_sketch(-1)
-    :char('>' | '.') => @game.move_sketch(1)
     :enter => @game.pick_up()
     :char(' ') => @game.toggle_era()
     :char('x') | :delete | :backspace => @game.remove()
-    :char('u') => @game.undo()
+    :tab => @screen = :gallery
     else => {}
   }
 }

@@ -2,6 +2,7 @@
 import extra/term_ui as ui
 import extra/tui { Frame, Run, Style }
 import ./app { App }
+import ./gallery
 import ./game
 import ./ledger
 import ./panels { bad, faint, good, panel_stride, plain, strong }
@@ -32,7 +33,11 @@ pub fn show(edit app: App) {
 fn page(app: App, rows: Size) -> Frame {
   var frame = Frame.new((page_columns, rows))
   draw_header(edit frame, app)
-  draw_desk(edit frame, app.game)
+  match app.screen {
+    :desk => draw_desk(edit frame, app.game)
+    :gallery => frame.put_frame(0, 1, gallery.draw(app.game, page_columns, rows - 1 - footer_rows))
+  }
+
   (status, style) = status_line(app)
   frame.put(0, rows - 2, status, style)
   frame.put_row(0, rows - 1, key_line(app))
@@ -72,7 +77,10 @@ fn status_line(app: App) -> (Text, Style) {
     return ("Solved! Your answer reproduces every sketch.", good)
   }
 
-  (words.life_story(app.game), plain)
+  match app.screen {
+    :desk => (words.life_story(app.game), plain)
+    :gallery => ("Put the sketches in an order in which no building has to go up twice.", plain)
+  }
 }
 
 const holding_keys = [("←→", "lot"), ("↑↓", "street"), ("Enter", "put down"), ("Esc", "cancel")]
@@ -80,14 +88,26 @@ const holding_keys = [("←→", "lot"), ("↑↓", "street"), ("Enter", "put do
 const desk_keys = [
   ("←→", "year"),
   ("↑↓", "building"),
-  ("<>", "sort"),
   ("Enter", "place"),
   ("Space", "span"),
+  ("Tab", "sort"),
+  ("q", "quit"),
+]
+
+const gallery_keys = [
+  ("←→", "sketch"),
+  ("< >", "move it"),
+  ("↑↓", "trace a building"),
+  ("Tab", "desk"),
   ("q", "quit"),
 ]
 
 fn key_line(app: App) -> List<Run> {
-  if app.game.held is none { key_runs(desk_keys) } else { key_runs(holding_keys) }
+  if app.game.held is not none { return key_runs(holding_keys) }
+  match app.screen {
+    :desk => key_runs(desk_keys)
+    :gallery => key_runs(gallery_keys)
+  }
 }
 
 fn key_runs(keys: [(Str, Str)]) -> List<Run> {

@@ -55,3 +55,10 @@ test "a window that's too small says so" {
   var app = lane_app([inn, hotel, kiln, silo])
   expect type_keys(edit app, "", each((79, 24), (80, 23))).contains("Enlarge the window.")
 }
+
+test "sketches are sorted in the gallery, where the plan can't be changed unseen" {
+  var app = lane_app([inn])
+  screen = type_keys(edit app, "\tx {right}{right},")
+  expect screen.contains("► Sketch C, as 1933?") and screen.contains("Sketch B, as 1966?")
+  expect type_keys(edit app, "\t").contains("Your plan for 1933") and app.game.preview() == [inn]
+}
