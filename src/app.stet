@@ -2,9 +2,10 @@
 import extra/tui { Key }
 import ./deal { BoxNumber, Level }
 import ./game { Game, Refusal }
+import ./hints { Hint }
 
 // A notice lasts until the next key.
-pub type Notice = refused(Refusal)
+pub type Notice = refused(Refusal) | hint(Hint)
 
 // The desk has one sketch and the player's answer. The gallery has all of the sketches.
 pub type Screen = desk | gallery
@@ -38,6 +39,7 @@ fn App.dispatch(edit self, key: Key) {
     :char('<' | ',') => @game.move_sketch(-1)
     :char('>' | '.') => @game.move_sketch(1)
     :char('u') => @game.undo()
+    :char('h') => @give_hint()
     _ if @screen is :desk => @press_on_desk(key)
     :tab | :enter | :escape => @screen = :desk
     else => {}
@@ -64,4 +66,12 @@ fn App.press_on_desk(edit self, key: Key) {
     :tab => @screen = :gallery
     else => {}
   }
+}
+
+// Turns to the sketch and the building that the hint is about.
+fn App.give_hint(edit self) {
+  hint = hints.find(@game.puzzle, @game.era) else return
+  @game.go_to_era(hint.era)
+  @game.select(@game.puzzle.pieces.find(hint.building) else panic("a hint is about a piece"))
+  @notice = :hint(hint)
 }

@@ -39,7 +39,7 @@ fn sky_rules_out(picture: Picture, building: Building, lot: Lot) -> Bool {
 const all_lots: List<Lot> = List.filled_by(lots_per_street, lot => lot)
 
 // There can be several, if little of the building is ever seen.
-fn possible_lots(sketches: [Sketch], building: Building) -> List<Lot> {
+pub fn possible_lots(sketches: [Sketch], building: Building) -> List<Lot> {
   claim every lot in 0..=lots_per_street - building.lots {
     result.has(lot) == every sketch in sketches { lines_up(sketch.picture, building, lot) }
   }

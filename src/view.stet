@@ -63,7 +63,12 @@ fn draw_desk(edit frame: Frame, current: game.Game) {
 }
 
 fn status_line(app: App) -> (Text, Style) {
-  if app.notice is some(:refused(reason)) { return (words.refusal(app.game, reason), bad) }
+  match app.notice {
+    some(:refused(reason)) => return (words.refusal(app.game, reason), bad)
+    some(:hint(hint)) => return (words.hint(app.game, hint), Style { color: :cyan, bold: true })
+    none => {}
+  }
+
   if app.game.held is some(held) {
     occupant = app.game.puzzle.plan.obstacle(held)
       else return (
@@ -91,6 +96,7 @@ const desk_keys = [
   ("Enter", "place"),
   ("Space", "span"),
   ("Tab", "sort"),
+  ("h", "hint"),
   ("q", "quit"),
 ]
 
@@ -99,6 +105,7 @@ const gallery_keys = [
   ("< >", "move it"),
   ("↑↓", "trace a building"),
   ("Tab", "desk"),
+  ("h", "hint"),
   ("q", "quit"),
 ]
 

@@ -62,3 +62,11 @@ test "sketches are sorted in the gallery, where the plan can't be changed unseen
   expect screen.contains("► Sketch C, as 1933?") and screen.contains("Sketch B, as 1966?")
   expect type_keys(edit app, "\t").contains("Your plan for 1933") and app.game.preview() == [inn]
 }
+
+test "a hint turns to the sketch and the building that it's about" {
+  var app = lane_app([inn, hotel, silo])
+  expect type_keys(edit app, "h").contains("Sketch D shows the Kiln, so it stood in 2000.")
+  expect app.game.era == 3 and app.game.building() == :kiln
+  expect type_keys(edit app, "{left}<h")
+    .contains("A and B show the Silo. C has open sky there, so it can't be between them.")
+}

@@ -1,5 +1,6 @@
 // The sentences on the status line. Each fits one row of the page.
 import ./game { Game, Refusal }
+import ./hints { Hint }
 
 pub fn refusal(game: Game, reason: Refusal) -> Text {
   match reason {
@@ -30,4 +31,21 @@ pub fn life_story(game: Game) -> Text {
   }
 
   "{title}: {start}, {end}."
+}
+
+pub fn hint(game: Game, found: Hint) -> Text {
+  sketches = game.puzzle.shoebox.sketches
+  (letter, title) = (sketches[found.era].letter, found.building.title)
+  match found.mistake {
+    :out_of_order(gap) => {
+      (before, after) = (sketches[gap.before].letter, sketches[gap.after].letter)
+      "{before} and {after} show the {title}. {letter} has open sky there, so it can't be between them."
+    }
+    :wrong_lot => "The sketches show the {title} on a different lot."
+    :left_out => "Sketch {letter} shows the {title}, so it stood in {game.year(found.era)}."
+    :over_open_sky => "Sketch {letter} has open sky where you have the {title}."
+    :in_front_of(other) => "Sketch {letter} shows the {title} behind the {other.title}."
+    :in_place_of(other) =>
+      "In sketch {letter}, the {title} stood behind the {other.title}, or not at all."
+  }
 }
