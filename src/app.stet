@@ -10,11 +10,14 @@ pub type Notice = refused(Refusal) | hint(Hint)
 // The desk has one sketch and the player's answer. The gallery has all of the sketches.
 pub type Screen = desk | gallery
 
+pub type Dialog = help | new_box | quit
+
 pub data App {
   level: Level,
   number: BoxNumber,
   game: Game,
   screen: Screen = :desk,
+  dialog: Dialog? = none,
   notice: Notice? = none,
   has_quit: Bool = false,
 }
@@ -23,14 +26,23 @@ pub fn App.new(level: Level, number: BoxNumber) -> App {
   App { level, number, game: Game.new(deal.new_puzzle(level, number)) }
 }
 
+// A random box has a short number, so that it's easy to note down.
+pub fn random_box() -> BoxNumber { 1 + Random.below(9999) }
+
+pub fn App.has_unfinished_work(self) -> Bool { @game.has_moves() and not @game.puzzle.is_solved() }
+
 pub fn App.press(edit self, key: Key) {
   @notice = none
   @dispatch(key) catch reason { @notice = :refused(reason) }
 }
 
 fn App.dispatch(edit self, key: Key) {
+  if @dialog is some(dialog) { return @press_in_dialog(dialog, key) }
   match key {
+    :char('q') if @has_unfinished_work() => @dialog = :quit
     :char('q') => @has_quit = true
+    :char('?') => @dialog = :help
+    :char('n') => @dialog = :new_box
     _ if @game.held is not none => @press_while_holding(key)
     :left => @game.go_to_era(@game.era - 1)
     :right => @game.go_to_era(@game.era + 1)
@@ -43,6 +55,20 @@ fn App.dispatch(edit self, key: Key) {
     _ if @screen is :desk => @press_on_desk(key)
     :tab | :enter | :escape => @screen = :desk
     else => {}
+  }
+}
+
+// Any key that isn't one of its choices closes a dialog.
+fn App.press_in_dialog(edit self, dialog: Dialog, key: Key) {
+  @dialog = none
+  match dialog {
+    :help => {}
+    :quit => @has_quit = key is :char('y')
+    :new_box => {
+      if key is :char(typed) and Level.all.get(Int(typed) - Int('1')) is some(level) {
+        self = App.new(level, random_box())
+      }
+    }
   }
 }
 

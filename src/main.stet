@@ -12,14 +12,11 @@ import ./view
 
 // Sort undated sketches of one view, and work out where each building stood and when.
 data Options {
-  level: Level = :village,  // village (the default), town, city or capital
-  box: BoxNumber?,          // which puzzle of that level, instead of a random one
+  level: Level?,    // village (the default), town, city or capital
+  box: BoxNumber?,  // which puzzle of that level, instead of a random one
 }
 
 Options is cli.Cli { level as "LEVEL", box as "BOX" }
-
-// A random box has a short number, so that it's easy to note down.
-const random_boxes = 9999
 
 // How long the program has to finish after a signal such as SIGTERM.
 const time_to_stop = 5s
@@ -27,9 +24,9 @@ const time_to_stop = 5s
 const ui_options = ui.Options { uses_mouse: false, uses_alt: false }
 
 // Takes over the terminal, runs the view until it ends, and then puts the terminal back.
-fn run_on_screen(edit app: App) -> ui.Ending {
+fn run_on_screen(edit state: App) -> ui.Ending {
   (ending, received) = terminal.full_screen(time_to_stop, screen => with ScreenIo = screen.io() {
-    ui.run(edit app, ui_options, (edit draft, edit provider) => with ui.View = edit provider {
+    ui.run(edit state, ui_options, (edit draft, edit provider) => with ui.View = edit provider {
       view.show(edit draft)
     })
   })
@@ -41,8 +38,11 @@ fn run_on_screen(edit app: App) -> ui.Ending {
 
 fn main() -> u8 {
   options = cli.read<Options>("skylines") catch e { return cli.report(e) }
-  var app = App.new(options.level, options.box else (1 + Random.below(random_boxes)))
-  ending = run_on_screen(edit app) catch e {
+  var state = App.new(options.level else :village, options.box else app.random_box())
+
+  // Someone who asks for a level has probably played before.
+  if options.level is none { state.dialog = :help }
+  ending = run_on_screen(edit state) catch e {
     return io.report(1, "skylines: can't use the terminal: {e}")
   }
 

@@ -2,6 +2,7 @@
 import extra/term_ui as ui
 import extra/tui { Frame, Run, Style }
 import ./app { App }
+import ./dialogs
 import ./gallery
 import ./game
 import ./ledger
@@ -28,6 +29,8 @@ pub fn show(edit app: App) {
       frame.put_frame((frame.columns - page_columns) / 2, 0, page(app, frame.rows))
     }
   })
+
+  dialogs.show(app)
 }
 
 fn page(app: App, rows: Size) -> Frame {
@@ -97,7 +100,7 @@ const desk_keys = [
   ("Space", "span"),
   ("Tab", "sort"),
   ("h", "hint"),
-  ("q", "quit"),
+  ("?", "help"),
 ]
 
 const gallery_keys = [
@@ -106,7 +109,7 @@ const gallery_keys = [
   ("↑↓", "trace a building"),
   ("Tab", "desk"),
   ("h", "hint"),
-  ("q", "quit"),
+  ("?", "help"),
 ]
 
 fn key_line(app: App) -> List<Run> {

@@ -70,3 +70,29 @@ test "a hint turns to the sketch and the building that it's about" {
   expect type_keys(edit app, "{left}<h")
     .contains("A and B show the Silo. C has open sky there, so it can't be between them.")
 }
+
+test "the help fits the smallest window, and the key that closes it does nothing else" {
+  var app = lane_app([inn])
+  screen = type_keys(edit app, "?")
+  expect screen.contains("These sketches were drawn") and screen.contains("Press any key.")
+  expect not type_keys(edit app, "x").contains("Press any key.") and app.game.preview() == [inn]
+}
+
+test "quitting asks first, but only if work would be lost" {
+  var untouched = lane_app([]), started = lane_app([])
+  _ = type_keys(edit untouched, "q")
+  expect untouched.has_quit
+  expect type_keys(edit started, "\r\rq").contains("Your work isn't saved.")
+  _ = type_keys(edit started, "{escape}y")
+  expect not started.has_quit
+  _ = type_keys(edit started, "qy")
+  expect started.has_quit
+}
+
+test "a new box is opened at the level that's chosen" {
+  var app = lane_app([])
+  expect type_keys(edit app, "\r\rn").contains("Your work on this box will be lost.")
+  _ = type_keys(edit app, each(escape, "0", "5"))
+  expect app.game.has_moves()
+  expect type_keys(edit app, "n3").contains("City, box") and not app.game.has_moves()
+}
