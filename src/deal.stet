@@ -5,15 +5,16 @@ import ./evidence { Finding }
 import ./orders
 import ./plan { Placement, Plan, lots_per_street, street_count }
 import ./puzzle { Puzzle }
-import ./shoebox { Shoebox }
+import ./shoebox { Shoebox, Sketch }
 import ./skyline { Picture }
 
-// `comebacks` is how many buildings at least are seen, then wholly hidden, and then seen again.
-pub table Level | title: Str | sketches: Size | pieces: Size | comebacks: Size {
-  village       | "Village"  | 4              | 5            | 1
-  town          | "Town"     | 5              | 7            | 1
-  city          | "City"     | 6              | 9            | 2
-  capital       | "Capital"  | 8              | 12           | 3
+// At least `comebacks` buildings are seen, then wholly hidden, and then seen again. At least
+// `overlaps` pairs are seen one behind the other.
+pub table Level | title: Str | sketches: Size | pieces: Size | comebacks: Size | overlaps: Size {
+  village       | "Village"  | 4              | 5            | 1               | 2
+  town          | "Town"     | 5              | 7            | 1               | 4
+  city          | "City"     | 6              | 9            | 2               | 6
+  capital       | "Capital"  | 8              | 12           | 3               | 9
 }
 
 // A level and a number always deal the same puzzle.
@@ -56,19 +57,53 @@ fn reuses_a_lot(history: Plan) -> Bool {
   })
 }
 
+// Two buildings that one sketch shows, one partly behind the other.
+data Overlap { near: Building, far: Building }
+
+fn overlaps(history: Plan, sketches: [Sketch]) -> List<Overlap> {
+  var found = List<Overlap>()
+  for sketch in sketches {
+    in_sight = history.placements.filter(piece => skyline.shows(sketch.picture, piece.building))
+    for far in in_sight {
+      for spot, stroke in sketch.picture {
+        near = stroke?.building else continue
+        if near != far.building and skyline.stroke_at(far.building, far.lot, spot) is not none {
+          found.push_unique(Overlap { near, far: far.building })
+        }
+      }
+    }
+  }
+
+  found
+}
+
+// A building that's seen behind one and in front of another has to be on the middle street.
+fn needs_every_street(pairs: [Overlap]) -> Bool {
+  pairs.any(front => pairs.any(back => front.far == back.near))
+}
+
+fn one_unless(is_met: Bool) -> Int {
+  if is_met { 0 } else { 1 }
+}
+
 // Returns how far a history is from making a good puzzle, which is 0 if it makes one.
 fn flaws(history: Plan, pieces: [Building], level: Level) -> Int {
   sketches = Shoebox.new(sketch_all(history, level)).sketches
   findings = pieces.map(building => evidence.findings(sketches, building))
+  pairs = overlaps(history, sketches)
+  in_sight = List.filled_by(level.sketches, era => findings.count(found => found[era] is :seen))
 
   other_orders = orders.count_without_gaps(level.sketches, findings) - 1
-  never_seen = findings.count(found => not found.has(:seen))
-  missing_comebacks = max(level.comebacks - findings.count(found => comes_back(found)), 0)
-  bare_sketches = List
-    .filled_by(level.sketches, era => findings.count(found => found[era] is :seen))
-    .count(in_sight => in_sight < min_buildings_in_sight)
-  no_reuse = if reuses_a_lot(history) { 0 } else { 1 }
-  other_orders + 3 * (never_seen + missing_comebacks + bare_sketches + no_reuse)
+  shortfalls = [
+    // This includes any building that's never seen.
+    pieces.count(building => evidence.possible_lots(sketches, building).size > 1),
+    in_sight.count(count => count < min_buildings_in_sight),
+    max(level.comebacks - findings.count(found => comes_back(found)), 0),
+    max(level.overlaps - pairs.size, 0),
+    one_unless(level is :village or needs_every_street(pairs)),
+    one_unless(reuses_a_lot(history)),
+  ]
+  other_orders + 3 * shortfalls.sum()
 }
 
 fn search(edit rng: Rng, level: Level) -> Plan? {

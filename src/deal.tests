@@ -10,6 +10,7 @@ fn check_box(level: Level, number: BoxNumber) {
   sketches = copy dealt.shoebox.sketches
   expect sketches.size == level.sketches and dealt.pieces.size == level.pieces
   expect dealt.pieces.all(piece => sketches.any(sketch => skyline.shows(sketch.picture, piece)))
+  expect dealt.pieces.all(piece => evidence.possible_lots(sketches, piece).size == 1)
 
   // Just one order has no building going up twice, and it isn't the one that's dealt.
   findings = dealt.pieces.map(piece => evidence.findings(sketches, piece))
@@ -25,7 +26,17 @@ fn check_box(level: Level, number: BoxNumber) {
   dealt.plan = history_of(level, number)
   expect dealt.is_solved()
 
-  // And some building in it stands through a sketch that doesn't show it.
+  // Depth matters: the same plan with its front and back streets exchanged is refused.
+  var mirrored = copy dealt
+  mirrored.plan = Plan.new()
+  for piece in dealt.plan.placements {
+    mirrored.plan.place(Placement { ..piece, street: 2 - piece.street })
+  }
+
+  expect not mirrored.is_solved()
+  expect overlaps(dealt.plan, sketches).size >= level.overlaps
+
+  // Some building in it stands through a sketch that doesn't show it.
   expect dealt.plan.placements.any(piece => {
     dealt.shoebox.sketches[piece.first..piece.last].any(sketch => {
       not skyline.shows(sketch.picture, piece.building)
