@@ -5,7 +5,7 @@ import ./game { Game, Refusal }
 import ./hints { Hint }
 
 // A notice lasts until the next key.
-pub type Notice = refused(Refusal) | hint(Hint)
+pub type Notice = refused(Refusal) | hint(Hint) | solved
 
 // The desk has one sketch and the player's answer. The gallery has all of the sketches.
 pub type Screen = desk | gallery
@@ -32,9 +32,21 @@ pub fn random_box() -> BoxNumber { 1 + Random.below(9999) }
 pub fn App.has_unfinished_work(self) -> Bool { @game.has_moves() and not @game.puzzle.is_solved() }
 
 pub fn App.press(edit self, key: Key) {
+  was_solved = @game.puzzle.is_solved()
   @notice = none
   @dispatch(key) catch reason { @notice = :refused(reason) }
+  if @game.puzzle.is_solved() and not was_solved {
+    (@notice, @screen) = (:solved, :desk)
+    @game.go_to_era(0)
+  }
 }
+
+// Once a box is solved, its century plays through once, unless a key stops it.
+pub fn App.is_replaying(self) -> Bool {
+  @notice is some(:solved) and @game.era < @game.puzzle.shoebox.last_era()
+}
+
+pub fn App.advance_replay(edit self) { @game.go_to_era(@game.era + 1) }
 
 fn App.dispatch(edit self, key: Key) {
   if @dialog is some(dialog) { return @press_in_dialog(dialog, key) }

@@ -38,7 +38,7 @@ fn key_row(key: Str, meaning: Str, key_columns: Size) {
 }
 
 fn help() {
-  ui.dialog("help", "Skylines Out of Order", width: :fixed(74), gap: 1, () => {
+  ui.dialog("help", "Skylines Out of Order", width: :fixed(80), gap: 1, () => {
     ui.text(story)
     ui.column(() => for (key, meaning) in key_guide { key_row(key, meaning, 11) })
     ui.label("× marks what your skyline lacks, and red what's wrong. Press any key.", style: faint)

@@ -12,6 +12,7 @@ import ./words
 const page_columns = 80
 const min_rows = 24
 const footer_rows = 2
+const replay_beat = 900ms
 
 pub fn show(edit app: App) {
   ui.intercept_keys(event => {
@@ -20,6 +21,8 @@ pub fn show(edit app: App) {
     if app.has_quit { ui.quit() }
     true
   })
+
+  if app.is_replaying() and ui.every("replay", replay_beat) { app.advance_replay() }
 
   ui.canvas((edit frame) => {
     if frame.columns < page_columns or frame.rows < min_rows {
@@ -51,8 +54,10 @@ fn draw_header(edit frame: Frame, app: App) {
   count = app.game.puzzle.shoebox.sketches.size
   matching = List.filled_by(count, era => app.game.puzzle.matches(era)).count(is_match => is_match)
   title = " Skylines Out of Order · {app.level.title}, box {app.number}"
-  score = "{matching} of {count} match "
-  frame.put(0, 0, "{title.pad_end(page_columns - 1 - score.size)}{score}", Style { reverse: true })
+  is_solved = app.game.puzzle.is_solved()
+  score = "{if is_solved { "Solved! " } else { "" }}{matching} of {count} match "
+  style = Style { reverse: true, color: if is_solved { :green } else { :usual } }
+  frame.put(0, 0, "{title.pad_end(page_columns - 1 - score.size)}{score}", style)
 }
 
 fn draw_desk(edit frame: Frame, current: game.Game) {
@@ -69,6 +74,7 @@ fn status_line(app: App) -> (Text, Style) {
   match app.notice {
     some(:refused(reason)) => return (words.refusal(app.game, reason), bad)
     some(:hint(hint)) => return (words.hint(app.game, hint), Style { color: :cyan, bold: true })
+    some(:solved) => return ("Your answer reproduces every sketch. Press n for a new box.", good)
     none => {}
   }
 
@@ -79,10 +85,6 @@ fn status_line(app: App) -> (Text, Style) {
         plain,
       )
     return (words.refusal(app.game, game.lot_taken(held, occupant)), bad)
-  }
-
-  if app.game.puzzle.is_solved() {
-    return ("Solved! Your answer reproduces every sketch.", good)
   }
 
   match app.screen {
@@ -101,15 +103,17 @@ const desk_keys = [
   ("Tab", "sort"),
   ("h", "hint"),
   ("?", "help"),
+  ("q", "quit"),
 ]
 
 const gallery_keys = [
   ("←→", "sketch"),
   ("< >", "move it"),
-  ("↑↓", "trace a building"),
+  ("↑↓", "building"),
   ("Tab", "desk"),
   ("h", "hint"),
   ("?", "help"),
+  ("q", "quit"),
 ]
 
 fn key_line(app: App) -> List<Run> {

@@ -96,3 +96,50 @@ test "a new box is opened at the level that's chosen" {
   expect app.game.has_moves()
   expect type_keys(edit app, "n3").contains("City, box") and not app.game.has_moves()
 }
+
+test "a solved century plays through once, and a key stops it" {
+  var app = lane_app([inn, hotel, kiln, Placement { ..silo, last: 0 }])
+  var session = ui.Session.new((80, 24)), eras = List<Int>()
+  session.send_keys("{up}{right} ")
+  for _ in 0..6 {
+    expect render(edit session, edit app).contains("Your answer reproduces every sketch.")
+    eras.push(app.game.era)
+    session.advance(replay_beat)
+  }
+
+  expect eras == [0, 1, 2, 3, 3, 3]
+  _ = type_keys(edit app, "xu")
+  expect app.is_replaying()
+  expect type_keys(edit app, down).contains("Your Inn:") and not app.is_replaying()
+}
+
+const all_keys = [up, down, left, right, escape, "\r", "\t", " ", "<", ">", "x", "u", "h", "?", "q"]
+
+test "no keys lose a sketch or share a lot, and undo leads back to the start" (choices: List<u8>) {
+  var app = lane_app([hotel])
+  dealt = copy app.game.puzzle
+  for choice in choices.first_items(60) {
+    screen = type_keys(edit app, all_keys[choice % all_keys.size])
+    if app.has_quit { break }
+    if app.dialog is none {
+      expect screen.contains("Solved!") == app.game.puzzle.is_solved()
+    }
+
+    sketches = app.game.puzzle.shoebox.sketches
+    expect sketches.sorted_by(sketch => sketch.letter) == dealt.shoebox.sketches
+    expect sketches[0].letter == 'A'
+    var taken = Set<(Int, Int, Int)>()
+    for piece in app.game.puzzle.plan.placements {
+      for era in piece.first..=piece.last {
+        for lot in piece.lot..piece.lot + piece.building.lots {
+          expect era < sketches.size and not taken.has((piece.street, lot, era))
+          taken.add((piece.street, lot, era))
+        }
+      }
+    }
+  }
+
+  while app.game.has_moves() { app.game.undo() }
+  expect app.game.puzzle.shoebox.sketches == dealt.shoebox.sketches
+  expect app.game.puzzle.plan.placements == [hotel]
+}

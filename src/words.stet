@@ -1,4 +1,5 @@
 // The sentences on the status line. Each fits one row of the page.
+import ./evidence { Finding }
 import ./game { Game, Refusal }
 import ./hints { Hint }
 
@@ -13,24 +14,30 @@ pub fn refusal(game: Game, reason: Refusal) -> Text {
   }
 }
 
-// What the player's answer says of the selected building.
+// What the player's answer says of the selected building. Where the sketch beyond an end of its
+// span can't show whether it was there, this says so.
 pub fn life_story(game: Game) -> Text {
   title = game.building().title
   piece = game.puzzle.plan.find(game.building())
     else return "{title}: not on your plan yet. Find a sketch that shows it, and press Enter."
+  found = evidence.findings(game.puzzle.shoebox.sketches, piece.building)
   start = if piece.first == 0 {
     "already up in {game.year(0)}"
   } else {
-    "built between {game.year(piece.first - 1)} and {game.year(piece.first)}"
+    "built {game.year(piece.first - 1)}-{game.year(piece.first)}{doubt(found[piece.first - 1])}"
   }
 
   end = if piece.last == game.puzzle.shoebox.last_era() {
     "still standing in {game.year(piece.last)}"
   } else {
-    "torn down between {game.year(piece.last)} and {game.year(piece.last + 1)}"
+    "torn down {game.year(piece.last)}-{game.year(piece.last + 1)}{doubt(found[piece.last + 1])}"
   }
 
-  "{title}: {start}, {end}."
+  "Your {title}: {start}, {end}."
+}
+
+fn doubt(finding: Finding) -> Str {
+  if finding is :unknown { " (or hidden?)" } else { "" }
 }
 
 pub fn hint(game: Game, found: Hint) -> Text {
