@@ -49,3 +49,27 @@ test "a level or a box that doesn't exist is refused" {
   Env.arguments = [level, box]
   expect main() == 2
 }
+
+// This answer was worked out by hand, from the screen.
+test "a dealt box is played to the end" {
+  run_as_written()
+  Env.arguments = ["town", "2"]
+  moves = [
+    "\tRR>>\t",         // Sketch C is the last.
+    "L\rU\rL ",         // the clock
+    "DR\rURRRR\rR ",    // the flats
+    "DLLL\rURRR\rR ",   // the hotel
+    "DRR\rRRR\rLLLL ",  // the kiln
+    "D\r\rRR ",         // the market
+    "D\rRRRR\rRR ",     // the silo
+    "DL\rUURRR\rLLL ",  // the works, which the hotel hides for two sketches
+  ]
+  var keys = moves.join("")
+  for (name, code) in [("D", "\x1b[B"), ("L", "\x1b[D"), ("U", "\x1b[A"), ("R", "\x1b[C")] {
+    keys = keys.replace(name, code)
+  }
+
+  Stdin.after(1s, keys)
+  Stdin.after(10s, "q")
+  expect main() == 0 and Stdout.out.contains("Solved! 5 of 5 match")
+}
