@@ -16,3 +16,17 @@
 4. The game never tells me that a building was absent when it could have been hidden.
 5. Sorting never loses or repeats a sketch, and the dated one stays put.
 6. Every box can be solved, and its order can be worked out without guessing.
+
+## Other rules
+- The view has no perspective. A sketch shows a building's lot, but only overlaps show its street.
+- A building's looks, and a sketch's letter, are no clue to its age.
+- Spans belong to years and not to sketches, so moving a sketch leaves the plan as it is.
+- A move that would share a lot or break a span is refused, with the reason. Trimming a span's only
+  year takes the building off the plan.
+- "Not there" is only said when the sketch has open sky where some of the building would be.
+  Otherwise an unseen building "may be hidden", even if more reasoning could rule that out.
+- Every building in a box shows in some sketch, and at least one is hidden between two sightings.
+- A box is never dealt in the right order.
+- A hint is about the order until that's right, and only says what the sketches show. Hints are free.
+- Solving a box plays its century through once. The answer can still be changed afterward.
+- Quitting with `q` asks first if an unsolved box has moves. Ctrl-C doesn't ask, and exits with 130.

@@ -9,15 +9,15 @@ pub table Building | title: Str | lots: Size | wash: u8 {
   inn              | "Inn"      | 1          | 222
   kiln             | "Kiln"     | 1          | 209
   silo             | "Silo"     | 1          | 250
-  flats            | "Flats"    | 1          | 218
+  flats            | "Flats"    | 1          | 211
   mill             | "Mill"     | 1          | 150
   clock            | "Clock"    | 1          | 220
   tower            | "Tower"    | 1          | 111
   market           | "Market"   | 2          | 114
   bank             | "Bank"     | 2          | 116
   theater          | "Theater"  | 2          | 176
-  works            | "Works"    | 2          | 174
-  hotel            | "Hotel"    | 2          | 216
+  works            | "Works"    | 2          | 138
+  hotel            | "Hotel"    | 2          | 224
   chapel           | "Chapel"   | 2          | 147
   offices          | "Offices"  | 2          | 153
   station          | "Station"  | 3          | 180

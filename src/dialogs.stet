@@ -24,6 +24,10 @@ const key_guide = [
   ("n  ?  q", "new box, this help, quit"),
 ]
 
+const legend = """
+  In your skyline, × marks what's missing and red what's wrong. On the timeline, ░ is a building that's standing but hidden. Press any key.
+  """
+
 pub fn show(app: App) {
   match app.dialog {
     some(:help) => help()
@@ -41,7 +45,7 @@ fn help() {
   ui.dialog("help", "Skylines Out of Order", width: :fixed(80), gap: 1, () => {
     ui.text(story)
     ui.column(() => for (key, meaning) in key_guide { key_row(key, meaning, 11) })
-    ui.label("× marks what your skyline lacks, and red what's wrong. Press any key.", style: faint)
+    ui.text(legend, style: faint)
   })
 }
 
