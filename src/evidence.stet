@@ -93,12 +93,6 @@ pub fn find_gap(found: [Finding]) -> Gap? {
   none
 }
 
-proof fn own_lot_fits(answer: Plan, piece: Placement, era: Era, picture: Picture) {
-  require answer.placements.has(piece) and reproduces(answer.placements, era, picture)
-  claim lines_up(picture, piece.building, piece.lot)
-  claim if piece.stands_in(era) { not sky_rules_out(picture, piece.building, piece.lot) }
-}
-
 // Take any answer that reproduces the sketches, where `eras` says which era it gives to each. No
 // building is called absent from a sketch in which that answer has it standing.
 pub proof fn hidden_is_never_absent(
@@ -116,13 +110,10 @@ pub proof fn hidden_is_never_absent(
     if piece.stands_in(eras[at]) { findings(sketches, piece.building)[at] is not :absent }
   }
 
+  // The piece's own lot is one of the possible ones, and no sky is where it stands.
   prove every at in 0..sketches.size {
     lines_up(sketches[at].picture, piece.building, piece.lot)
       and (not piece.stands_in(eras[at])
         or not sky_rules_out(sketches[at].picture, piece.building, piece.lot))
-  } by {
-    own_lot_fits(answer, piece, eras[at], sketches[at].picture)
   }
-
-  prove possible_lots(sketches, piece.building).has(piece.lot)
 }

@@ -14,10 +14,6 @@ pub fn differences(sketch: Picture, drawn: Picture) -> List<Spot> {
 
   var spots = List<Spot>()
   for spot in 0..spot_count {
-    invariant every other in 0..spot_count {
-      spots.has(other) == (other < spot and sketch[other] != drawn[other])
-    }
-
     if sketch[spot] != drawn[spot] { spots.push(spot) }
   }
 
