@@ -1,3 +1,5 @@
+import codec
+import sha256
 import ./permutations { all_orders }
 
 fn history_of(level: Level, number: BoxNumber) -> Plan {
@@ -54,4 +56,34 @@ test "the largest number deals a box too" { check_box(each(Level.all), Int.max_v
 test "a number always deals the same box, and the next one differs" {
   expect new_puzzle(:town, 7).shoebox.sketches == new_puzzle(:town, 7).shoebox.sketches
   expect new_puzzle(:town, 7).shoebox.sketches != new_puzzle(:town, 8).shoebox.sketches
+}
+
+// Covers the pieces, and every letter and stroke of the sketches, in the order that they're dealt.
+fn fingerprint(level: Level, numbers: [BoxNumber]) -> Text {
+  var text = ""
+  for number in numbers {
+    dealt = new_puzzle(level, number)
+    for piece in dealt.pieces { text.add("{piece.title},") }
+    for sketch in dealt.shoebox.sketches {
+      text.add("\n{sketch.letter}:")
+      for stroke in sketch.picture {
+        text.add(stroke.map(shown => "{shown.building.title}{shown.glyph}") else ".")
+      }
+    }
+  }
+
+  codec.hex(sha256.sha256(text)[..8])
+}
+
+// A level and a number are a player's only way back to a box. If this fails, the boxes that players
+// have noted down are gone, so only replace a fingerprint if you mean that to happen.
+test "a number deals the box that it always has" {
+  set_time_limit(120s)
+  (level, recorded) = each(
+    (Level.village, "81e3b92ffbc07fd4"),
+    (Level.town, "867855198b28b2e5"),
+    (Level.city, "41f75a3dc702af08"),
+    (Level.capital, "7d031a3df899ce4a"),
+  )
+  expect fingerprint(level, [1, 2, 3, 42, 256, 9999, 1 << 32, Int.max_value()]) == recorded
 }

@@ -1,4 +1,5 @@
 // A Session runs the view with no terminal.
+import ./deal
 import ./lane { answered, hotel, inn, kiln, silo }
 import ./plan { Placement }
 
@@ -95,6 +96,14 @@ test "a new box is opened at the level that's chosen" {
   _ = type_keys(edit app, each(escape, "0", "5"))
   expect app.game.has_moves()
   expect type_keys(edit app, "n3").contains("City, box") and not app.game.has_moves()
+}
+
+test "the level and the number on the screen lead back to the box that's open" {
+  var app = lane_app([])
+  screen = type_keys(edit app, "n2")
+  expect screen.contains("Town, box {app.number} ")
+  expect app.game.puzzle == deal.new_puzzle(:town, app.number)
+  expect type_keys(edit app, "\r\rq").contains("`town {app.number}`")
 }
 
 test "a solved century plays through once, and a key stops it" {
