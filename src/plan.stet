@@ -36,6 +36,16 @@ pub fn Placement.toggled(self, era: Era) -> Placement? {
   claim (result is none) == (@first < era < @last or @first == era == @last)
   claim if result is some(changed) { changed.stands_in(era) != @stands_in(era) }
 
+  // The building stays where it is, and no other era is lost, or gained without need.
+  claim if result is some(changed) {
+    changed.building == @building
+      and changed.street == @street
+      and changed.lot == @lot
+      and min(@first, era) <= changed.first
+      and changed.last <= max(@last, era)
+      and every other in @first..=@last { other == era or changed.stands_in(other) }
+  }
+
   if not @stands_in(era) {
     Placement { ..self, first: min(@first, era), last: max(@last, era) }
   } else if era == @first < @last {
@@ -55,11 +65,21 @@ pub type Plan { pub readonly placements: List<Placement> = [] }
     }
   }
 
+  // Nor is it listed twice.
+  claim @placements.all_distinct(placement => placement.building)
+
 pub data LotTaken { occupant: Placement }
 
-pub fn Plan.new() -> Plan { Plan {} }
+pub fn Plan.new() -> Plan {
+  claim result.placements.is_empty()
+
+  Plan {}
+}
 
 pub fn Plan.find(self, building: Building) -> Placement? {
+  claim if result is some(found) { found.building == building and @placements.has(found) }
+  claim every placement in @placements { placement.building != building or result == placement }
+
   @placements.first_where(placement => placement.building == building)
 }
 
@@ -79,12 +99,19 @@ pub fn Plan.place(edit self, wanted: Placement) {
     other.building == wanted.building or @placements.has(other)
   }
 
+  // It adds nothing else.
+  claim every other in @placements { other == wanted or (old @placements).has(other) }
+
   if @obstacle(wanted) is some(occupant) { fail LotTaken { occupant } }
   @remove(wanted.building)
   @placements.push(wanted)
 }
 
 pub fn Plan.remove(edit self, building: Building) {
+  // That building goes, the others stay as they were, and nothing is added.
+  claim every other in old @placements { @placements.has(other) == (other.building != building) }
+  claim every other in @placements { (old @placements).has(other) }
+
   @placements.retain(placement => placement.building != building)
 }
 
