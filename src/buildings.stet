@@ -150,6 +150,8 @@ const facades: List<List<List<Char>>> = Building.all.map(building => {
 // Returns what's drawn `x` characters from the building's left edge and `y` above the ground, or
 // none if that's open air.
 pub fn Building.glyph(self, x: Int, y: Int) -> Char? {
+  claim if result is not none { 0 <= x < @lots * lot_width }
+
   row = try facades[Int(self)].get(y)
   glyph = try row.get(x)
   if glyph == '.' { none } else { glyph }

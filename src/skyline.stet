@@ -1,7 +1,7 @@
 // What can be seen from the window. The view has no perspective, so the only sign of which street a
 // building is on is what it hides, and what hides it.
 import ./buildings { Building, lot_width }
-import ./plan { Era, Lot, Placement, lots_per_street }
+import ./plan { Era, Lot, Placement, Plan, lots_per_street }
 
 pub const width = lots_per_street * lot_width
 pub const height = 8
@@ -18,6 +18,11 @@ pub type Picture = List<Stroke?> where it.size == spot_count
 
 // Returns what a building on this lot would show at a spot, if nothing hid it.
 pub fn stroke_at(building: Building, lot: Lot, spot: Spot) -> Stroke? {
+  // A building is only ever drawn above its own lots.
+  claim if result is some(stroke) {
+    stroke.building == building and lot <= spot % width / lot_width < lot + building.lots
+  }
+
   Stroke { building, glyph: try building.glyph(spot % width - lot * lot_width, spot / width) }
 }
 
@@ -47,5 +52,17 @@ pub fn draw(placements: [Placement], era: Era) -> Picture {
 }
 
 pub fn shows(picture: Picture, building: Building) -> Bool {
+  claim result == any spot in 0..spot_count { picture[spot]?.building == building }
+
   picture.any(stroke => stroke?.building == building)
+}
+
+// The rule from the side of one building: it shows wherever it stands, unless another one hides it
+// from a nearer street. So there's never a tie, and the order of placing makes no difference.
+pub proof fn only_the_nearer_hide(town: Plan, piece: Placement, era: Era, spot: Spot) {
+  require town.placements.has(piece) and fills(piece, era, spot)
+  claim (seen_at(town.placements, era, spot) == stroke_at(piece.building, piece.lot, spot))
+    == every other in town.placements {
+      not fills(other, era, spot) or piece.street <= other.street
+    }
 }
