@@ -1,8 +1,8 @@
 // What the sketches say about one building, whatever order they're in.
 import ./buildings { Building }
 import ./plan { Era, Lot, Placement, Plan, lots_per_street }
-import ./puzzle { reproduces }
-import ./shoebox { Sketch }
+import ./puzzle { is_right_answer, reproduces }
+import ./shoebox { Sketch, is_order }
 import ./skyline { Picture, fills, seen_at, spot_count, stroke_at }
 
 // Only open sky shows that a building is absent. Not seeing it leaves that unknown.
@@ -44,10 +44,20 @@ pub fn possible_lots(sketches: [Sketch], building: Building) -> List<Lot> {
     result.has(lot) == every sketch in sketches { lines_up(sketch.picture, building, lot) }
   }
 
+  claim every lot in result { lot + building.lots <= lots_per_street }
+
   all_lots.filter(lot => {
     lot + building.lots <= lots_per_street
       and sketches.all(sketch => lines_up(sketch.picture, building, lot))
   })
+}
+
+// Wherever the sketches allow the building to be, this picture has open sky in its way.
+pub spec fn has_no_room(sketches: [Sketch], picture: Picture, building: Building) -> Bool {
+  every lot in 0..=lots_per_street - building.lots {
+    sky_rules_out(picture, building, lot)
+      or any sketch in sketches { not lines_up(sketch.picture, building, lot) }
+  }
 }
 
 // Returns what each sketch says about the building.
@@ -59,6 +69,15 @@ pub fn findings(sketches: [Sketch], building: Building) -> List<Finding> {
         sky_rules_out(sketches[at].picture, building, lot)
       }
     }
+  }
+
+  claim every at in 0..sketches.size {
+    (result[at] is :seen) == skyline.shows(sketches[at].picture, building)
+  }
+
+  claim every at in 0..sketches.size {
+    result[at] is :seen
+      or (result[at] is :absent) == has_no_room(sketches, sketches[at].picture, building)
   }
 
   lots = possible_lots(sketches, building)
@@ -76,7 +95,18 @@ pub fn findings(sketches: [Sketch], building: Building) -> List<Finding> {
 // Three sketches that can't be in this order, since the building would have to go up twice.
 pub data Gap { before: Size, absent: Size, after: Size }
 
+pub spec fn has_gap(found: [Finding]) -> Bool {
+  any before in 0..found.size {
+    any absent in before..found.size {
+      any after in absent..found.size {
+        found[before] is :seen and found[absent] is :absent and found[after] is :seen
+      }
+    }
+  }
+}
+
 pub fn find_gap(found: [Finding]) -> Gap? {
+  claim (result is not none) == has_gap(found)
   claim if result is some(gap) {
     gap.before < gap.absent < gap.after < found.size
       and found[gap.before] is :seen
@@ -115,5 +145,89 @@ pub proof fn hidden_is_never_absent(
     lines_up(sketches[at].picture, piece.building, piece.lot)
       and (not piece.stands_in(eras[at])
         or not sky_rules_out(sketches[at].picture, piece.building, piece.lot))
+  }
+}
+
+// What one sketch shows of a plan that reproduces it.
+proof fn sketch_agrees(picture: Picture, era: Era, answer: Plan, building: Building) {
+  require reproduces(answer.placements, era, picture)
+  claim if skyline.shows(picture, building) { answer.has_standing(building, era) }
+  claim if answer.find(building) is some(piece) {
+    lines_up(picture, building, piece.lot)
+      and not (piece.stands_in(era) and sky_rules_out(picture, building, piece.lot))
+  }
+}
+
+// A right answer has each of its buildings on a lot that the sketches allow.
+pub proof fn right_lots_are_possible(
+  sketches: [Sketch],
+  order: [Int],
+  answer: Plan,
+  building: Building,
+) {
+  require is_right_answer(sketches, order, answer)
+  claim if answer.find(building) is some(piece) { possible_lots(sketches, building).has(piece.lot) }
+
+  if answer.find(building) is some(piece) {
+    prove every era in 0..sketches.size {
+      lines_up(sketches[order[era]].picture, building, piece.lot)
+    } by {
+      sketch_agrees(sketches[order[era]].picture, era, answer, building)
+    }
+
+    prove every at in 0..sketches.size { lines_up(sketches[at].picture, building, piece.lot) } by {
+      prove order.has(at)
+    }
+  }
+}
+
+// What a sketch is found to say of a building is true of every right answer.
+pub proof fn findings_are_true(
+  sketches: [Sketch],
+  order: [Int],
+  answer: Plan,
+  building: Building,
+  era: Era,
+) {
+  require is_right_answer(sketches, order, answer) and era < sketches.size
+  claim match findings(sketches, building)[order[era]] {
+    :seen => answer.has_standing(building, era)
+    :absent => not answer.has_standing(building, era)
+    :unknown => true
+  }
+
+  sketch_agrees(sketches[order[era]].picture, era, answer, building)
+  right_lots_are_possible(sketches, order, answer, building)
+}
+
+// In this order, the building would have to go up twice.
+pub spec fn leaves_gap(found: [Finding], order: [Int]) -> Bool {
+  is_order(order, found.size) and any before in 0..found.size {
+    any absent in before..found.size {
+      any after in absent..found.size {
+        found[order[before]] is :seen
+          and found[order[absent]] is :absent
+          and found[order[after]] is :seen
+      }
+    }
+  }
+}
+
+// So a player who rules out the orders with gaps never rules out a right answer.
+pub proof fn right_answers_leave_no_gap(
+  sketches: [Sketch],
+  order: [Int],
+  answer: Plan,
+  building: Building,
+) {
+  require is_right_answer(sketches, order, answer)
+  claim not leaves_gap(findings(sketches, building), order)
+
+  spec found = findings(sketches, building)
+  prove every era in 0..sketches.size {
+    found[order[era]] is :unknown
+      or (found[order[era]] is :seen) == answer.has_standing(building, era)
+  } by {
+    findings_are_true(sketches, order, answer, building, era)
   }
 }

@@ -83,6 +83,10 @@ pub fn Plan.find(self, building: Building) -> Placement? {
   @placements.first_where(placement => placement.building == building)
 }
 
+pub spec fn Plan.has_standing(self, building: Building, era: Era) -> Bool {
+  @find(building) is some(piece) and piece.stands_in(era)
+}
+
 // Returns another building that's in the way of this placement.
 pub fn Plan.obstacle(self, wanted: Placement) -> Placement? {
   @placements.first_where(other => other.building != wanted.building and other.clashes_with(wanted))

@@ -2,7 +2,7 @@
 // all that an answer can be judged by.
 import ./buildings { Building }
 import ./plan { Era, Placement, Plan }
-import ./shoebox { Shoebox }
+import ./shoebox { Shoebox, Sketch, is_order }
 import ./skyline { Picture, Spot, fills, seen_at, spot_count }
 
 // The player's answer is the order of `shoebox`, and `plan`.
@@ -22,6 +22,13 @@ pub fn differences(sketch: Picture, drawn: Picture) -> List<Spot> {
 
 pub spec fn reproduces(placements: [Placement], era: Era, sketch: Picture) -> Bool {
   every spot in 0..spot_count { seen_at(placements, era, spot) == sketch[spot] }
+}
+
+// Putting the sketches in this order, with this plan, would solve the puzzle.
+pub spec fn is_right_answer(sketches: [Sketch], order: [Int], answer: Plan) -> Bool {
+  is_order(order, sketches.size) and every era in 0..sketches.size {
+    reproduces(answer.placements, era, sketches[order[era]].picture)
+  }
 }
 
 pub fn Puzzle.matches(self, era: Era) -> Bool {

@@ -14,6 +14,18 @@ pub type Shoebox { pub readonly sketches: List<Sketch> } where sketches.size >= 
     is_permutation(@sketches, old @sketches) and @sketches[0] == (old @sketches)[0]
   }
 
+// An order says which sketch shows each era. It has each just once, and the dated one first.
+pub spec fn is_order(order: [Int], count: Int) -> Bool {
+  order.size == count
+    and count > 0
+    and order[0] == 0
+    and every era in 0..count { 0 <= order[era] < count }
+    and every later in 0..count {
+      every earlier in 0..later { order[earlier] != order[later] }
+    }
+    and every at in 0..count { order.has(at) }
+}
+
 // Letters the pictures from A, in the order given. The first is the dated one.
 pub fn Shoebox.new(pictures: [Picture]) -> Shoebox {
   require 2 <= pictures.size <= 26
