@@ -21,3 +21,10 @@ test "the count is what trying every order gives" (rows: List<[Finding; 5]>) {
 
   expect count_without_gaps(5, findings) == open
 }
+
+test "the last sketch of the largest box is counted like the others" {
+  var found: List<Finding> = List.filled(8, :seen)
+  expect count_without_gaps(8, [found]) == 5040
+  found[each(1, 7)] = :absent
+  expect count_without_gaps(8, [found]) == 720
+}
