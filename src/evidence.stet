@@ -2,7 +2,7 @@
 import ./buildings { Building }
 import ./plan { Era, Lot, Placement, Plan, lots_per_street }
 import ./puzzle { is_right_answer, reproduces }
-import ./shoebox { Sketch, is_order }
+import ./shoebox { Sketch, is_moved, is_order }
 import ./skyline { Picture, fills, seen_at, spot_count, stroke_at }
 
 // Only open sky shows that a building is absent. Not seeing it leaves that unknown.
@@ -52,11 +52,28 @@ pub fn possible_lots(sketches: [Sketch], building: Building) -> List<Lot> {
   })
 }
 
+spec fn could_be_on(sketches: [Sketch], building: Building, lot: Int) -> Bool {
+  0 <= lot <= lots_per_street - building.lots
+    and every sketch in sketches { lines_up(sketch.picture, building, lot) }
+}
+
+pub spec fn is_ever_seen(sketches: [Sketch], building: Building) -> Bool {
+  any sketch in sketches { skyline.shows(sketch.picture, building) }
+}
+
+// Some sketch shows the building, and together they leave it one lot at most.
+pub spec fn has_one_lot(sketches: [Sketch], building: Building) -> Bool {
+  is_ever_seen(sketches, building) and every lot in 0..lots_per_street {
+    every other in 0..lot {
+      not (could_be_on(sketches, building, lot) and could_be_on(sketches, building, other))
+    }
+  }
+}
+
 // Wherever the sketches allow the building to be, this picture has open sky in its way.
-pub spec fn has_no_room(sketches: [Sketch], picture: Picture, building: Building) -> Bool {
-  every lot in 0..=lots_per_street - building.lots {
-    sky_rules_out(picture, building, lot)
-      or any sketch in sketches { not lines_up(sketch.picture, building, lot) }
+spec fn has_no_room(sketches: [Sketch], picture: Picture, building: Building) -> Bool {
+  every lot in 0..lots_per_street {
+    if could_be_on(sketches, building, lot) { sky_rules_out(picture, building, lot) }
   }
 }
 
@@ -229,5 +246,40 @@ pub proof fn right_answers_leave_no_gap(
       or (found[order[era]] is :seen) == answer.has_standing(building, era)
   } by {
     findings_are_true(sketches, order, answer, building, era)
+  }
+}
+
+// The evidence doesn't depend on how the player has sorted the sketches.
+pub proof fn order_changes_no_finding(
+  before: [Sketch],
+  after: [Sketch],
+  order: [Int],
+  building: Building,
+) {
+  require is_moved(before, after, order)
+  claim every era in 0..after.size {
+    findings(after, building)[era] == findings(before, building)[order[era]]
+  }
+
+  claim has_one_lot(after, building) == has_one_lot(before, building)
+
+  prove every at in 0..before.size {
+    any sketch in after { sketch.picture == before[at].picture }
+  } by {
+    prove order.has(at)
+  }
+
+  prove every era in 0..after.size {
+    any sketch in before { sketch.picture == after[era].picture }
+  }
+
+  prove is_ever_seen(after, building) == is_ever_seen(before, building)
+  prove every lot in 0..lots_per_street {
+    could_be_on(after, building, lot) == could_be_on(before, building, lot)
+  }
+
+  prove every era in 0..after.size {
+    has_no_room(after, after[era].picture, building)
+      == has_no_room(before, after[era].picture, building)
   }
 }

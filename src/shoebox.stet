@@ -26,6 +26,13 @@ pub spec fn is_order(order: [Int], count: Int) -> Bool {
     and every at in 0..count { order.has(at) }
 }
 
+// `after` has the pictures of `before`, in this order.
+pub spec fn is_moved(before: [Sketch], after: [Sketch], order: [Int]) -> Bool {
+  is_order(order, before.size)
+    and after.size == before.size
+    and every era in 0..after.size { after[era].picture == before[order[era]].picture }
+}
+
 // Letters the pictures from A, in the order given. The first is the dated one.
 pub fn Shoebox.new(pictures: [Picture]) -> Shoebox {
   require 2 <= pictures.size <= 26

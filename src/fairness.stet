@@ -1,0 +1,172 @@
+// What it means for a box to be solvable without guessing. Nothing here runs.
+import ./buildings { Building }
+import ./evidence { findings, has_one_lot, leaves_gap }
+import ./plan { Plan }
+import ./puzzle { is_right_answer }
+import ./shoebox { Sketch, is_moved, is_order }
+
+// The answer uses only these pieces, and only the years of the sketches, so a player can give it.
+pub spec fn can_be_given(answer: Plan, pieces: [Building], sketch_count: Int) -> Bool {
+  every piece in answer.placements { pieces.has(piece.building) and piece.last < sketch_count }
+}
+
+pub spec fn can_be_solved(sketches: [Sketch], pieces: [Building]) -> Bool {
+  opaque
+  any order: List<Int> {
+    any answer: Plan {
+      is_right_answer(sketches, order, answer) and can_be_given(answer, pieces, sketches.size)
+    }
+  }
+}
+
+// In this order, none of the pieces has to go up twice.
+pub spec fn has_no_gaps(sketches: [Sketch], pieces: [Building], order: [Int]) -> Bool {
+  is_order(order, sketches.size)
+    and every building in pieces { not leaves_gap(findings(sketches, building), order) }
+}
+
+pub spec fn has_one_order(sketches: [Sketch], pieces: [Building]) -> Bool {
+  opaque
+  every order: List<Int> {
+    every other: List<Int> {
+      if has_no_gaps(sketches, pieces, order) and has_no_gaps(sketches, pieces, other) {
+        order == other
+      }
+    }
+  }
+}
+
+pub spec fn is_fair(sketches: [Sketch], pieces: [Building]) -> Bool {
+  can_be_solved(sketches, pieces)
+    and has_one_order(sketches, pieces)
+    and every building in pieces { has_one_lot(sketches, building) }
+}
+
+// The harm that this rules out: two players who both solve a box never disagree about its order.
+pub proof fn right_answers_agree_on_the_order(
+  sketches: [Sketch],
+  pieces: [Building],
+  order: List<Int>,
+  answer: Plan,
+  other_order: List<Int>,
+  other_answer: Plan,
+) {
+  require is_fair(sketches, pieces)
+  require is_right_answer(sketches, order, answer),
+    is_right_answer(sketches, other_order, other_answer)
+  claim order == other_order
+
+  right_answers_have_no_gaps(sketches, pieces, order, answer)
+  right_answers_have_no_gaps(sketches, pieces, other_order, other_answer)
+}
+
+pub proof fn right_answers_have_no_gaps(
+  sketches: [Sketch],
+  pieces: [Building],
+  order: [Int],
+  answer: Plan,
+) {
+  require is_right_answer(sketches, order, answer)
+  claim has_no_gaps(sketches, pieces, order)
+
+  prove every building in pieces { not leaves_gap(findings(sketches, building), order) } by {
+    evidence.right_answers_leave_no_gap(sketches, order, answer, building)
+  }
+}
+
+// A box stays fair however its undated sketches are shuffled or sorted.
+pub proof fn moving_sketches_keeps_it_fair(
+  before: [Sketch],
+  after: [Sketch],
+  moves: List<Int>,
+  pieces: [Building],
+) {
+  require is_moved(before, after, moves), is_fair(before, pieces)
+  claim is_fair(after, pieces)
+
+  prove every building in pieces { has_one_lot(after, building) } by {
+    evidence.order_changes_no_finding(before, after, moves, building)
+  }
+
+  prove every order: List<Int> {
+    every other: List<Int> {
+      if has_no_gaps(after, pieces, order) and has_no_gaps(after, pieces, other) { order == other }
+    }
+  } by {
+    no_gaps_before(before, after, moves, pieces, order)
+    no_gaps_before(before, after, moves, pieces, other)
+    prove composed(moves, order) == composed(moves, other)
+    prove every era in 0..order.size { moves[order[era]] == moves[other[era]] } by {
+      prove composed(moves, order)[era] == composed(moves, other)[era]
+    }
+  }
+
+  prove every order: List<Int> {
+    every answer: Plan {
+      if is_right_answer(before, order, answer) and can_be_given(answer, pieces, before.size) {
+        can_be_solved(after, pieces)
+      }
+    }
+  } by {
+    inverse_is_an_order(moves, before.size)
+    composed_is_an_order(inverse(moves), order, before.size)
+    solved_by(after, pieces, composed(inverse(moves), order), answer)
+  }
+}
+
+pub proof fn solved_by(sketches: [Sketch], pieces: [Building], order: List<Int>, answer: Plan) {
+  require is_right_answer(sketches, order, answer), can_be_given(answer, pieces, sketches.size)
+  claim can_be_solved(sketches, pieces)
+}
+
+spec fn composed(moves: [Int], order: [Int]) -> [Int] { order.map(at => moves.get(at) else 0) }
+
+spec fn inverse(moves: [Int]) -> [Int] {
+  range_list(0, moves.size).map(at => moves.find(at) else 0)
+}
+
+proof fn composed_is_an_order(moves: [Int], order: [Int], count: Int) {
+  require is_order(moves, count), is_order(order, count)
+  claim is_order(composed(moves, order), count)
+  claim every era in 0..count { composed(moves, order)[era] == moves[order[era]] }
+
+  prove every at in 0..count { composed(moves, order).has(at) } by {
+    spec middle = moves.find(at) else 0
+    spec era = order.find(middle) else 0
+    prove composed(moves, order)[era] == at
+  }
+}
+
+proof fn inverse_is_an_order(moves: [Int], count: Int) {
+  require is_order(moves, count)
+  claim is_order(inverse(moves), count)
+  claim every at in 0..count { moves[inverse(moves)[at]] == at }
+
+  prove every at in 0..count {
+    0 <= inverse(moves)[at] < count and moves[inverse(moves)[at]] == at
+  }
+
+  prove every at in 0..count { inverse(moves).has(at) } by { prove inverse(moves)[moves[at]] == at }
+}
+
+proof fn no_gaps_before(
+  before: [Sketch],
+  after: [Sketch],
+  moves: [Int],
+  pieces: [Building],
+  order: [Int],
+) {
+  require is_moved(before, after, moves), has_no_gaps(after, pieces, order)
+  claim has_no_gaps(before, pieces, composed(moves, order))
+
+  composed_is_an_order(moves, order, before.size)
+  prove every building in pieces {
+    not leaves_gap(findings(before, building), composed(moves, order))
+  } by {
+    evidence.order_changes_no_finding(before, after, moves, building)
+    prove every era in 0..order.size {
+      findings(before, building)[composed(moves, order)[era]]
+        == findings(after, building)[order[era]]
+    }
+  }
+}
