@@ -1,11 +1,14 @@
 // Makes puzzles. A random history is changed a building at a time until it has no flaws.
+part proofs/deal
+
 import random { Rng }
 import ./buildings { Building }
 import ./evidence { Finding }
+import ./fairness { can_be_given, has_no_gaps, has_one_order, is_fair }
 import ./orders
 import ./plan { Placement, Plan, lots_per_street, street_count }
 import ./puzzle { Puzzle }
-import ./shoebox { Shoebox, Sketch }
+import ./shoebox { Shoebox, Sketch, is_moved, is_order }
 import ./skyline { Picture }
 
 // At least `comebacks` buildings are seen, then wholly hidden, and then seen again. At least
@@ -27,6 +30,8 @@ const changes_per_search = 600
 const min_buildings_in_sight = 2
 
 fn random_placement(edit rng: Rng, building: Building, level: Level) -> Placement {
+  claim result.building == building and result.last < level.sketches
+
   // Drawing from a wider range makes it common to stand at the century's start or at its end.
   a = rng.between(-1, level.sketches).clamp(0, level.sketches - 1)
   b = rng.between(-1, level.sketches).clamp(0, level.sketches - 1)
@@ -41,6 +46,14 @@ fn random_placement(edit rng: Rng, building: Building, level: Level) -> Placemen
 
 fn sketch_all(history: Plan, level: Level) -> List<Picture> {
   List.filled_by(level.sketches, era => skyline.draw(history.placements, era))
+}
+
+fn sketches_of(history: Plan, level: Level) -> List<Sketch> {
+  Shoebox.new(sketch_all(history, level)).sketches
+}
+
+fn pieces_of(history: Plan) -> List<Building> {
+  history.placements.map(placement => placement.building).sorted_by(piece => piece.title)
 }
 
 fn comes_back(found: [Finding]) -> Bool {
@@ -88,7 +101,12 @@ fn one_unless(is_met: Bool) -> Int {
 
 // Returns how far a history is from making a good puzzle, which is 0 if it makes one.
 fn flaws(history: Plan, pieces: [Building], level: Level) -> Int {
-  sketches = Shoebox.new(sketch_all(history, level)).sketches
+  claim if result == 0 { has_one_order(sketches_of(history, level), pieces) }
+  claim if result == 0 {
+    every building in pieces { evidence.has_one_lot(sketches_of(history, level), building) }
+  }
+
+  sketches = sketches_of(history, level)
   findings = pieces.map(building => evidence.findings(sketches, building))
   pairs = overlaps(history, sketches)
   in_sight = List.filled_by(level.sketches, era => findings.count(found => found[era] is :seen))
@@ -103,20 +121,41 @@ fn flaws(history: Plan, pieces: [Building], level: Level) -> Int {
     one_unless(level is :village or needs_every_street(pairs)),
     one_unless(reuses_a_lot(history)),
   ]
+  prove every order: List<Int> {
+    has_no_gaps(sketches, pieces, order) == orders.is_open(level.sketches, findings, order)
+  }
+
+  prove other_orders >= -1 and shortfalls.sum() >= shortfalls[0] >= 0
+  prove if shortfalls[0] == 0 {
+    every building in pieces { evidence.has_one_lot(sketches, building) }
+  } by {
+    prove every building in pieces { evidence.has_one_lot(sketches, building) } by {
+      evidence.one_possible_lot(sketches, building)
+    }
+  }
+
   other_orders + 3 * shortfalls.sum()
 }
 
 fn search(edit rng: Rng, level: Level) -> Plan? {
+  claim if result is some(history) { is_fair(sketches_of(history, level), pieces_of(history)) }
+
   pieces = rng.sample(Building.all, level.pieces)
   var history = Plan.new(), fewest = flaws(history, pieces, level)
   for change in 0..changes_per_search {
+    invariant can_be_given(history, pieces, level.sketches)
+
     var changed = copy history
     changed.place(random_placement(edit rng, pieces[change % pieces.size], level)) catch _ {
       continue
     }
 
     count = flaws(changed, pieces, level)
-    if count == 0 { return changed }
+    if count == 0 {
+      proof a_flawless_history_is_fair(changed, pieces, level)
+      return changed
+    }
+
     if count <= fewest { (history, fewest) = (changed, count) }
   }
 
@@ -124,6 +163,8 @@ fn search(edit rng: Rng, level: Level) -> Plan? {
 }
 
 fn invent_history(edit rng: Rng, level: Level) -> Plan {
+  claim is_fair(sketches_of(result, level), pieces_of(result))
+
   loop {
     if search(edit rng, level) is some(history) { return history }
   }
@@ -131,18 +172,40 @@ fn invent_history(edit rng: Rng, level: Level) -> Plan {
 
 fn generator(level: Level, number: BoxNumber) -> Rng { random.stream(number, Int(level)) }
 
+// Returns any order but the right one. The dated sketch stays first.
+fn shuffled_order(edit rng: Rng, level: Level) -> List<Int> {
+  claim is_order(result, level.sketches) and not result.is_sorted()
+
+  var order = List.filled_by(level.sketches, era => era)
+  while order.is_sorted() {
+    invariant is_order(order, level.sketches)
+
+    spec before = order
+    rng.shuffle(edit order[1..])
+    proof a_shuffled_order(before, order, level.sketches)
+  }
+
+  order
+}
+
 pub fn new_puzzle(level: Level, number: BoxNumber) -> Puzzle {
+  claim is_fair(result.shoebox.sketches, result.pieces)
+  claim result.shoebox.sketches.size == level.sketches and result.plan.placements.is_empty()
+
+  // It's never dealt in the right order.
+  claim not has_no_gaps(result.shoebox.sketches, result.pieces, range_list(0, level.sketches))
+
   var rng = generator(level, number)
   history = invent_history(edit rng, level)
-  in_order = sketch_all(history, level)
-
-  // The sketches all differ, or they'd have a second order, so a shuffle soon changes them.
-  var pictures = copy in_order
-  while pictures == in_order { rng.shuffle(edit pictures[1..]) }
-
-  Puzzle {
-    shoebox: Shoebox.new(pictures),
-    pieces: history.placements.map(placement => placement.building).sorted_by(piece => piece.title),
-    plan: Plan.new(),
-  }
+  in_order = sketches_of(history, level)
+  order = shuffled_order(edit rng, level)
+  shoebox = Shoebox.new(order.map(era => in_order[era].picture))
+  proof fairness.moving_sketches_keeps_it_fair(
+    in_order,
+    shoebox.sketches,
+    order,
+    pieces_of(history),
+  )
+  proof a_shuffle_leaves_a_gap(history, level, shoebox.sketches, order)
+  Puzzle { shoebox, pieces: pieces_of(history), plan: Plan.new() }
 }

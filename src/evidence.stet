@@ -283,3 +283,16 @@ pub proof fn order_changes_no_finding(
       == has_no_room(before, after[era].picture, building)
   }
 }
+
+// A building that's never seen could be on any lot, so one with a single lot has been seen.
+pub proof fn one_possible_lot(sketches: [Sketch], building: Building) {
+  require possible_lots(sketches, building).size <= 1
+  claim has_one_lot(sketches, building)
+
+  prove every lot in 0..lots_per_street {
+    could_be_on(sketches, building, lot) == possible_lots(sketches, building).has(lot)
+  }
+
+  prove is_ever_seen(sketches, building)
+    or (could_be_on(sketches, building, 0) and could_be_on(sketches, building, 1))
+}

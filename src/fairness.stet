@@ -114,12 +114,27 @@ pub proof fn moving_sketches_keeps_it_fair(
   }
 }
 
+// It doesn't matter how the pieces are listed.
+pub proof fn same_pieces_are_as_fair(sketches: [Sketch], pieces: [Building], listed: [Building]) {
+  require is_fair(sketches, pieces),
+    every building: Building { pieces.has(building) == listed.has(building) }
+  claim is_fair(sketches, listed)
+
+  prove every order: List<Int> {
+    has_no_gaps(sketches, pieces, order) == has_no_gaps(sketches, listed, order)
+  }
+
+  prove every answer: Plan {
+    can_be_given(answer, pieces, sketches.size) == can_be_given(answer, listed, sketches.size)
+  }
+}
+
 pub proof fn solved_by(sketches: [Sketch], pieces: [Building], order: List<Int>, answer: Plan) {
   require is_right_answer(sketches, order, answer), can_be_given(answer, pieces, sketches.size)
   claim can_be_solved(sketches, pieces)
 }
 
-spec fn composed(moves: [Int], order: [Int]) -> [Int] { order.map(at => moves.get(at) else 0) }
+pub spec fn composed(moves: [Int], order: [Int]) -> [Int] { order.map(at => moves.get(at) else 0) }
 
 spec fn inverse(moves: [Int]) -> [Int] {
   range_list(0, moves.size).map(at => moves.find(at) else 0)
@@ -149,7 +164,7 @@ proof fn inverse_is_an_order(moves: [Int], count: Int) {
   prove every at in 0..count { inverse(moves).has(at) } by { prove inverse(moves)[moves[at]] == at }
 }
 
-proof fn no_gaps_before(
+pub proof fn no_gaps_before(
   before: [Sketch],
   after: [Sketch],
   moves: [Int],

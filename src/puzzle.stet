@@ -2,7 +2,7 @@
 // all that an answer can be judged by.
 import ./buildings { Building }
 import ./plan { Era, Placement, Plan }
-import ./shoebox { Shoebox, Sketch, is_order }
+import ./shoebox { Shoebox, Sketch, is_moved, is_order }
 import ./skyline { Picture, Spot, fills, seen_at, spot_count }
 
 // The player's answer is the order of `shoebox`, and `plan`.
@@ -48,4 +48,10 @@ pub fn Puzzle.is_solved(self) -> Bool {
   }
 
   true
+}
+
+// So what's proved of right answers is proved of just the answers that the game accepts.
+pub proof fn right_answers_are_accepted(dealt: [Sketch], order: [Int], played: Puzzle) {
+  require is_moved(dealt, played.shoebox.sketches, order)
+  claim played.is_solved() == is_right_answer(dealt, order, played.plan)
 }

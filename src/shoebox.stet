@@ -36,6 +36,10 @@ pub spec fn is_moved(before: [Sketch], after: [Sketch], order: [Int]) -> Bool {
 // Letters the pictures from A, in the order given. The first is the dated one.
 pub fn Shoebox.new(pictures: [Picture]) -> Shoebox {
   require 2 <= pictures.size <= 26
+  claim result.sketches.size == pictures.size
+  claim every at in 0..pictures.size {
+    result.sketches[at].picture == pictures[at] and Int(result.sketches[at].letter) == Int('A') + at
+  }
 
   Shoebox {
     sketches: List.filled_by(pictures.size, at => {
