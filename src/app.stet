@@ -23,6 +23,10 @@ pub data App {
 }
 
 pub fn App.new(level: Level, number: BoxNumber) -> App {
+  claim result.level == level
+    and result.number == number
+    and result.game.puzzle == deal.new_puzzle(level, number)
+
   App { level, number, game: Game.new(deal.new_puzzle(level, number)) }
 }
 
@@ -32,6 +36,9 @@ pub fn random_box() -> BoxNumber { 1 + Random.below(9999) }
 pub fn App.has_unfinished_work(self) -> Bool { @game.has_moves() and not @game.puzzle.is_solved() }
 
 pub fn App.press(edit self, key: Key) {
+  claim if @notice is some(:refused(_)) { @game == old @game }
+  claim if @notice is some(:solved) { @game.puzzle.is_solved() }
+
   was_solved = @game.puzzle.is_solved()
   @notice = none
   @dispatch(key) catch reason { @notice = :refused(reason) }

@@ -190,6 +190,7 @@ fn shuffled_order(edit rng: Rng, level: Level) -> List<Int> {
 
 pub fn new_puzzle(level: Level, number: BoxNumber) -> Puzzle {
   claim is_fair(result.shoebox.sketches, result.pieces)
+  claim not result.pieces.is_empty()
   claim result.shoebox.sketches.size == level.sketches and result.plan.placements.is_empty()
 
   // It's never dealt in the right order.

@@ -1,10 +1,33 @@
 import codec
 import sha256
+import ./game { Game }
 import ./permutations { all_orders }
 
 fn history_of(level: Level, number: BoxNumber) -> Plan {
   var rng = generator(level, number)
   invent_history(edit rng, level)
+}
+
+// Gives an answer by the moves that a player has.
+fn play(dealt: Puzzle, order: [Int], answer: Plan) -> Game {
+  var game = Game.new(dealt)
+  for era, at in order {
+    letter = dealt.shoebox.sketches[at].letter
+    while game.sketch().letter != letter { game.go_to_era(game.era + 1) }
+    while game.era > era { game.move_sketch(-1) }
+  }
+
+  for piece in answer.placements {
+    game.select(dealt.pieces.find(piece.building) else panic("it isn't one of the pieces"))
+    game.go_to_era(piece.first)
+    game.pick_up()
+    game.carry(piece.street, piece.lot)
+    game.put_down()
+    game.go_to_era(piece.last)
+    if piece.last > piece.first { game.toggle_era() }
+  }
+
+  game
 }
 
 fn check_box(level: Level, number: BoxNumber) {
@@ -22,10 +45,12 @@ fn check_box(level: Level, number: BoxNumber) {
 
   expect open.size == 1 and not open[0].is_sorted()
 
-  // In that order, there's a plan that's accepted.
+  // In that order, there's a plan that's accepted, and a player's moves can reach it.
+  history = history_of(level, number)
+  expect play(dealt, open[0], history).puzzle.is_solved()
   dealt.shoebox = Shoebox.new(open[0].map(at => sketches[at].picture))
   expect not dealt.is_solved()
-  dealt.plan = history_of(level, number)
+  dealt.plan = history
   expect dealt.is_solved()
 
   // Depth matters: the same plan with its front and back streets exchanged is refused.

@@ -1,6 +1,7 @@
 // A puzzle in play: what's selected, what's in hand, and the moves that a player can make. This
 // module knows nothing about the screen.
 import ./buildings { Building }
+import ./fairness { can_be_given }
 import ./plan { Era, Lot, Placement, Street, lots_per_street }
 import ./puzzle { Puzzle }
 import ./shoebox { Sketch }
@@ -14,6 +15,24 @@ pub type Refusal =
 
 data Snapshot { puzzle: Puzzle, era: Era, selected: Size }
 
+// The era, the selection and all of the plan are among the puzzle's own years and pieces.
+spec fn is_inside(puzzle: Puzzle, era: Era, selected: Size) -> Bool {
+  era < puzzle.shoebox.sketches.size
+    and selected < puzzle.pieces.size
+    and can_be_given(puzzle.plan, puzzle.pieces, puzzle.shoebox.sketches.size)
+}
+
+spec fn fits(piece: Placement, puzzle: Puzzle) -> Bool {
+  puzzle.pieces.has(piece.building) and piece.last < puzzle.shoebox.sketches.size
+}
+
+// The two have the same pieces and the same sketches, with the same one dated.
+spec fn is_same_box(a: Puzzle, b: Puzzle) -> Bool {
+  a.pieces == b.pieces
+    and is_permutation(a.shoebox.sketches, b.shoebox.sketches)
+    and a.shoebox.sketches[0] == b.shoebox.sketches[0]
+}
+
 pub type Game {
   pub readonly puzzle: Puzzle,
   pub readonly era: Era = 0,
@@ -23,8 +42,30 @@ pub type Game {
   pub readonly held: Placement? = none,
   past: List<Snapshot> = [],
 }
+  claim is_inside(@puzzle, @era, @selected)
+  claim if @held is some(piece) { fits(piece, @puzzle) }
+  claim every earlier in @past {
+    is_inside(earlier.puzzle, earlier.era, earlier.selected)
+      and is_same_box(earlier.puzzle, @puzzle)
+  }
 
-pub fn Game.new(take puzzle: Puzzle) -> Game { Game { puzzle } }
+  // No move loses a sketch or a piece, and one that's refused changes nothing.
+  claim every method { is_same_box(@puzzle, old @puzzle) }
+  claim every method {
+    if fails { self == old self }
+  }
+
+  // Whatever changes the answer can be undone.
+  claim every method except [undo] {
+    (@puzzle == old @puzzle and @past == old @past) or @past == old @past + [(old self).snapshot()]
+  }
+
+pub fn Game.new(take puzzle: Puzzle) -> Game {
+  proved require is_inside(puzzle, 0, 0)
+  claim result.puzzle == old puzzle
+
+  Game { puzzle }
+}
 
 pub fn Game.building(self) -> Building { @puzzle.pieces[@selected] }
 
@@ -50,6 +91,9 @@ fn Game.snapshot(self) -> Snapshot { Snapshot { puzzle: @puzzle, era: @era, sele
 
 // Swaps the current sketch with the one `step` eras away, and follows it there.
 pub fn Game.move_sketch(edit self, step: Int) {
+  // Spans belong to years and not to sketches.
+  claim @puzzle.plan == old @puzzle.plan
+
   target = @era + step
   if target > @puzzle.shoebox.last_era() { return }
   before = @snapshot()
@@ -89,6 +133,8 @@ pub fn lot_taken(wanted: Placement, occupant: Placement) -> Refusal {
 }
 
 fn Game.place(edit self, wanted: Placement) {
+  proved require fits(wanted, @puzzle)
+
   before = @snapshot()
   @puzzle.plan.place(wanted) catch taken { fail lot_taken(wanted, taken.occupant) }
   @past.push(before)
@@ -108,6 +154,9 @@ pub fn Game.remove(edit self) {
 }
 
 pub fn Game.undo(edit self) {
+  claim fails == (old @past).is_empty()
+  claim if succeeds { old @past == @past + [@snapshot()] }
+
   Snapshot { puzzle, era, selected } = @past.pop() else fail Refusal.nothing_to_undo
   (@puzzle, @era, @selected) = (puzzle, era, selected)
   @held = none
