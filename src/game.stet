@@ -3,8 +3,9 @@
 import ./buildings { Building }
 import ./fairness { can_be_given }
 import ./plan { Era, Lot, Placement, Street, lots_per_street }
-import ./puzzle { Puzzle }
+import ./puzzle { Puzzle, reproduces }
 import ./shoebox { Sketch }
+import ./skyline { Spot, seen_at, spot_count }
 
 // Why a move was refused.
 pub type Refusal =
@@ -77,8 +78,23 @@ pub fn Game.has_moves(self) -> Bool { not @past.is_empty() }
 
 // The plan as it would be if the piece in hand were put down, even on a lot that's taken.
 pub fn Game.preview(self) -> List<Placement> {
+  claim if @held is none { result == @puzzle.plan.placements }
+
   held = @held else return @puzzle.plan.placements
   @puzzle.plan.placements.filter(placement => placement.building != held.building) + [held]
+}
+
+// Where the previewed skyline differs from an era's sketch. Every mark on the desk comes from this.
+pub fn Game.differences(self, era: Era) -> List<Spot> {
+  require era < @puzzle.shoebox.sketches.size
+  claim every spot in 0..spot_count {
+    result.has(spot)
+      == (seen_at(@preview(), era, spot) != @puzzle.shoebox.sketches[era].picture[spot])
+  }
+
+  claim result.is_empty() == reproduces(@preview(), era, @puzzle.shoebox.sketches[era].picture)
+
+  puzzle.differences(@puzzle.shoebox.sketches[era].picture, skyline.draw(@preview(), era))
 }
 
 // Stops at the oldest and the newest.

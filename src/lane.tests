@@ -3,7 +3,7 @@
 import ./plan { Placement, Plan }
 import ./puzzle { Puzzle }
 import ./shoebox { Shoebox }
-import ./skyline
+import ./skyline { Spot, Stroke }
 
 pub const inn = Placement { building: :inn, street: 1, lot: 1, first: 0, last: 2 }
 pub const hotel = Placement { building: :hotel, street: 0, lot: 0, first: 1, last: 1 }
@@ -23,4 +23,23 @@ pub fn answered(placements: [Placement]) -> Puzzle {
     pieces: history.map(placement => placement.building),
     plan,
   }
+}
+
+pub type Retouch = other_glyph | other_building | sky
+
+// Returns the solved lane with one spot of its second sketch changed, or none if that spot is sky
+// and would stay so.
+pub fn retouched(spot: Spot, retouch: Retouch) -> Puzzle? {
+  var puzzle = answered([inn, hotel, kiln, silo])
+  var pictures = puzzle.shoebox.sketches.map(sketch => sketch.picture)
+  stroke = pictures[1][spot]
+  pictures[1][spot] = match retouch {
+    :other_glyph => Stroke { ..(try stroke), glyph: '?' }
+    :other_building => Stroke { building: :shed, glyph: stroke?.glyph else ' ' }
+    :sky if stroke is none => return none
+    :sky => none
+  }
+
+  puzzle.shoebox = Shoebox.new(pictures)
+  puzzle
 }

@@ -27,7 +27,7 @@ pub fn draw(game: Game, columns: Size, rows: Size) -> Frame {
   skylines =
     List.filled_by(game.puzzle.shoebox.sketches.size, era => { skyline.draw(game.preview(), era) })
 
-  draw_header(edit frame, game, skylines)
+  draw_header(edit frame, game)
 
   // If the buildings don't all fit, the selected one is kept near the middle.
   count = game.puzzle.pieces.size
@@ -44,18 +44,29 @@ pub fn draw(game: Game, columns: Size, rows: Size) -> Frame {
   frame
 }
 
-fn draw_header(edit frame: Frame, game: Game, skylines: [Picture]) {
+fn mark(game: Game, era: Era) -> Run {
+  require era < game.puzzle.shoebox.sketches.size
+
+  // With nothing in hand, the marks agree with the judge.
+  claim if game.held is none {
+    result.text == if game.puzzle.matches(era) { "✓" } else { "✗" }
+  }
+
+  if game.differences(era).is_empty() {
+    Run { text: "✓", style: good }
+  } else {
+    Run { text: "✗", style: bad }
+  }
+}
+
+fn draw_header(edit frame: Frame, game: Game) {
   frame.put(name_column, 1, "Building", faint)
   frame.put(place_column, 1, "Stood at", faint)
   for era, sketch in game.puzzle.shoebox.sketches {
     column = timeline_column + era * era_columns
     style = Style { reverse: era == game.era }
     frame.put(column, 0, centered("{game.year(era)}", era_columns), style)
-    (mark, mark_style) = if skylines[era] == sketch.picture { ("✓", good) } else { ("✗", bad) }
-    frame.put_row(column, 1, [
-      Run { text: "{sketch.letter} ", style: strong },
-      Run { text: mark, style: mark_style },
-    ])
+    frame.put_row(column, 1, [Run { text: "{sketch.letter} ", style: strong }, mark(game, era)])
   }
 }
 

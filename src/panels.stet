@@ -4,7 +4,6 @@ import extra/tui { Color, Frame, Style }
 import ./buildings { Building, lot_width }
 import ./game { Game }
 import ./plan { Placement, Street, lots_per_street, street_count }
-import ./puzzle
 import ./skyline { Picture, Spot, Stroke, height, width }
 
 pub const panel_rows = height + 2
@@ -79,7 +78,7 @@ pub fn sketch_title(game: Game, era: plan.Era) -> Text {
 // The skyline that the player's answer implies, marked where it differs from the sketch.
 pub fn answer_panel(game: Game) -> Frame {
   drawn = skyline.draw(game.preview(), game.era)
-  spots = puzzle.differences(game.sketch().picture, drawn)
+  spots = game.differences(game.era)
   var panel = if spots.is_empty() {
     picture_panel("Your skyline ✓ matches", good, drawn)
   } else {

@@ -1,4 +1,4 @@
-import ./lane { answered, hotel, inn, kiln, silo }
+import ./lane { Retouch, answered, hotel, inn, kiln, silo }
 
 fn rows(panel: Frame) -> List<Text> { panel.text().lines().map(line => Text(line.trim_end())) }
 
@@ -29,6 +29,30 @@ test "what's drawn and shouldn't be is red, and a hidden building isn't marked" 
   game.pick_up()
   game.carry(2, 0)
   expect marked_as_wrong(answer_panel(game)) == [`/^\`, `/INN\`, "│□∩□│"]
+}
+
+fn marked_spots(panel: Frame) -> List<Int> {
+  var spots = List<Int>()
+  for row, runs in panel.runs() {
+    is_marked = runs.flat_map(
+      run => List.filled(run.text.char_count(), run.style == wrong or run.style == missing)
+    )
+    for column, marked in is_marked {
+      if marked { spots.push((height - row) * width + column) }
+    }
+  }
+
+  spots
+}
+
+test "any one spot that differs is marked, and no other" {
+  retouch = each(Retouch.all)
+  for spot in 0..skyline.spot_count {
+    var game = Game.new(lane.retouched(spot, retouch) else continue)
+    game.go_to_era(1)
+    expect marked_spots(answer_panel(game)) == [spot]
+    expect rows(answer_panel(game))[0] == "Your skyline ✗ differs"
+  }
 }
 
 test "the plan shows what stands in this era, hidden or not, and the piece in hand" {

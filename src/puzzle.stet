@@ -11,6 +11,7 @@ pub data Puzzle { shoebox: Shoebox, pieces: List<Building>, plan: Plan }
 // Returns the spots at which two pictures differ.
 pub fn differences(sketch: Picture, drawn: Picture) -> List<Spot> {
   claim every spot in 0..spot_count { result.has(spot) == (sketch[spot] != drawn[spot]) }
+  claim result.is_empty() == (sketch == drawn)
 
   var spots = List<Spot>()
   for spot in 0..spot_count {

@@ -1,7 +1,9 @@
 // A Session runs the view with no terminal.
 import ./deal
-import ./lane { answered, hotel, inn, kiln, silo }
+import ./lane { Retouch, answered, hotel, inn, kiln, silo }
 import ./plan { Placement }
+import ./shoebox
+import ./skyline
 
 const up = "\x1b[A"
 const down = "\x1b[B"
@@ -36,6 +38,35 @@ test "a box is solved from the keyboard" {
   expect solved.contains("4 of 4 match") and solved.contains("Solved!")
   expect not type_keys(edit app, "x").contains("Solved")
   expect type_keys(edit app, "u").contains("Solved!")
+}
+
+test "one stroke's difference shows in the score, the skyline and the timeline" {
+  puzzle = lane.retouched(each(0, 24, 133), each(Retouch.all)) else panic("a building is there")
+  var app = App { level: :village, number: 1, game: game.Game.new(puzzle) }
+  screen = type_keys(edit app, right)
+  expect screen.contains("3 of 4 match") and not screen.contains("Solved")
+  expect screen.contains("Your skyline ✗ differs") and screen.contains("A ✓  B ✗  C ✓  D ✓")
+}
+
+// Between the two, either wing of the station fills the same spots.
+test "the wrong wing of the right building doesn't match" {
+  offices = Placement { building: :offices, street: 0, lot: 0, first: 0, last: 0 }
+  near_hotel = Placement { ..offices, building: :hotel, lot: 3 }
+  station = Placement { ..offices, building: :station, street: 1 }
+  drawn = skyline.draw([offices, near_hotel, Placement { ..station, lot: 2 }], 0)
+  var puzzle = answered([offices, near_hotel, station])
+  puzzle.pieces = [:offices, :hotel, :station]
+  puzzle.shoebox = shoebox.Shoebox.new([drawn, skyline.draw([], 1)])
+  var app = App { level: :village, number: 1, game: game.Game.new(puzzle) }
+  screen = type_keys(edit app, "")
+  expect screen.contains("1 of 2 match") and screen.contains("A ✗  B ✓")
+}
+
+test "the marks follow a piece in hand, and the score waits until it's put down" {
+  var app = lane_app([inn, hotel, kiln, silo])
+  screen = type_keys(edit app, "\r{right}")
+  expect screen.contains("A ✗  B ✗  C ✗  D ✓") and screen.contains("4 of 4 match")
+  expect type_keys(edit app, "\r").contains("1 of 4 match")
 }
 
 test "a piece in hand says whose lot it's over, and Esc puts it back" {
