@@ -296,3 +296,33 @@ pub proof fn one_possible_lot(sketches: [Sketch], building: Building) {
   prove is_ever_seen(sketches, building)
     or (could_be_on(sketches, building, 0) and could_be_on(sketches, building, 1))
 }
+
+// So where the sketches leave a building one lot, every right answer has it, and has it there.
+pub proof fn one_lot_is_the_right_one(
+  sketches: [Sketch],
+  order: [Int],
+  answer: Plan,
+  building: Building,
+  lot: Lot,
+) {
+  require is_right_answer(sketches, order, answer), has_one_lot(sketches, building)
+  claim answer.find(building) is some(piece)
+    and possible_lots(sketches, building).has(lot) == (lot == piece.lot)
+
+  right_lots_are_possible(sketches, order, answer, building)
+  prove every era in 0..sketches.size {
+    if skyline.shows(sketches[order[era]].picture, building) { answer.has_standing(building, era) }
+  } by {
+    findings_are_true(sketches, order, answer, building, era)
+  }
+
+  prove every at in 0..sketches.size {
+    if skyline.shows(sketches[at].picture, building) { answer.find(building) is not none }
+  } by {
+    prove order.has(at)
+  }
+
+  prove every other in 0..lots_per_street {
+    could_be_on(sketches, building, other) == possible_lots(sketches, building).has(other)
+  }
+}

@@ -4,6 +4,7 @@ import ./evidence { findings, has_one_lot, leaves_gap }
 import ./plan { Plan }
 import ./puzzle { is_right_answer }
 import ./shoebox { Sketch, is_moved, is_order }
+import ./skyline
 
 // The answer uses only these pieces, and only the years of the sketches, so a player can give it.
 pub spec fn can_be_given(answer: Plan, pieces: [Building], sketch_count: Int) -> Bool {
@@ -111,6 +112,29 @@ pub proof fn moving_sketches_keeps_it_fair(
     inverse_is_an_order(moves, before.size)
     composed_is_an_order(inverse(moves), order, before.size)
     solved_by(after, pieces, composed(inverse(moves), order), answer)
+  }
+}
+
+// No sketch shows a building that the player doesn't have.
+pub proof fn what_is_seen_is_a_piece(
+  sketches: [Sketch],
+  pieces: [Building],
+  at: Size,
+  building: Building,
+) {
+  require can_be_solved(sketches, pieces),
+    at < sketches.size,
+    skyline.shows(sketches[at].picture, building)
+  claim pieces.has(building)
+
+  prove every order: List<Int> {
+    every answer: Plan {
+      if is_right_answer(sketches, order, answer) and can_be_given(answer, pieces, sketches.size) {
+        pieces.has(building)
+      }
+    }
+  } by {
+    evidence.findings_are_true(sketches, order, answer, building, order.find(at) else 0)
   }
 }
 

@@ -1,10 +1,14 @@
 // Points at one thing that's wrong with an answer. A hint only says what the sketches show, so it
 // never steers the player toward one history when others would do.
+part proofs/hints
+
 import ./buildings { Building }
 import ./evidence { Gap }
-import ./plan { Era }
-import ./puzzle { Puzzle, differences }
-import ./skyline { Spot }
+import ./fairness { can_be_given, has_no_gaps, is_fair }
+import ./plan { Era, Plan }
+import ./puzzle { Puzzle, differences, is_right_answer, reproduces }
+import ./shoebox { is_order }
+import ./skyline { Spot, fills }
 
 pub type Mistake =
   // A sketch from which the building is absent is between two that show it.
@@ -20,25 +24,103 @@ pub type Mistake =
 
 pub data Hint { building: Building, era: Era, mistake: Mistake }
 
+// A fair box, with an answer that's made of its own pieces and years.
+pub spec fn is_in_play(puzzle: Puzzle) -> Bool {
+  is_fair(puzzle.shoebox.sketches, puzzle.pieces)
+    and can_be_given(puzzle.plan, puzzle.pieces, puzzle.shoebox.sketches.size)
+}
+
+spec fn is_behind(town: Plan, far: Building, near: Building, era: Era) -> Bool {
+  town.find(far) is some(back)
+    and town.find(near) is some(front)
+    and back.stands_in(era)
+    and front.stands_in(era)
+    and front.street < back.street
+}
+
+// The hint holds of another answer, which puts the player's sketches in `order`, and it doesn't
+// hold of the player's own.
+pub spec fn Hint.holds_of(self, puzzle: Puzzle, order: [Int], answer: Plan) -> Bool {
+  (building, era, own) = (@building, @era, puzzle.plan)
+  is_sorted = order == range_list(0, puzzle.shoebox.sketches.size)
+  match @mistake {
+    :out_of_order(gap) => era == gap.absent
+      and gap.before < era < gap.after < order.size
+      and every at in 0..order.size {
+        (if order[at] == gap.before or order[at] == gap.after { answer.has_standing(building, at) })
+          and (if order[at] == gap.absent { not answer.has_standing(building, at) })
+      }
+    :wrong_lot => is_sorted
+      and own.find(building) is some(piece)
+      and answer.find(building) is some(right)
+      and piece.lot != right.lot
+    :left_out =>
+      is_sorted and answer.has_standing(building, era) and not own.has_standing(building, era)
+    :over_open_sky =>
+      is_sorted and not answer.has_standing(building, era) and own.has_standing(building, era)
+    :in_front_of(other) =>
+      is_sorted and is_behind(answer, building, other, era) and is_behind(own, other, building, era)
+    :in_place_of(other) => is_sorted
+      and (is_behind(answer, building, other, era) or not answer.has_standing(building, era))
+      and is_behind(own, other, building, era)
+  }
+}
+
+pub spec fn Hint.is_true(self, puzzle: Puzzle) -> Bool {
+  opaque
+  every order: List<Int> {
+    every answer: Plan {
+      if is_right_answer(puzzle.shoebox.sketches, order, answer) {
+        @holds_of(puzzle, order, answer)
+      }
+    }
+  }
+}
+
 // The order comes first, since spans depend on it. After that, the era that the player is looking
 // at comes before the others. Returns none if the answer is right.
 pub fn find(puzzle: Puzzle, current: Era) -> Hint? {
+  claim (result is none) == puzzle.is_solved()
+  claim if is_in_play(puzzle) and result is some(hint) { hint.is_true(puzzle) }
+  claim if is_in_play(puzzle) and result is some(hint) {
+    hint.era < puzzle.shoebox.sketches.size and puzzle.pieces.has(hint.building)
+  }
+
+  proof a_solved_box_has_no_gaps(puzzle)
   if order_hint(puzzle) is some(hint) { return hint }
   sketches = puzzle.shoebox.sketches
   for offset in 0..sketches.size {
+    invariant every done in 0..sketches.size {
+      if steps_to(done, current, sketches.size) < offset { puzzle.matches(done) }
+    }
+
     era = (current + offset) % sketches.size
     drawn = skyline.draw(puzzle.plan.placements, era)
     if differences(sketches[era].picture, drawn).first() is some(spot) {
+      proof spot_hints_are_true(puzzle, era, spot)
       return spot_hint(puzzle, era, spot)
     }
+  }
+
+  prove every era in 0..sketches.size { puzzle.matches(era) } by {
+    prove (current + steps_to(era, current, sketches.size)) % sketches.size == era
   }
 
   none
 }
 
 fn order_hint(puzzle: Puzzle) -> Hint? {
+  claim (result is none) == is_in_order(puzzle)
+  claim if result is some(hint) {
+    hint.is_true(puzzle)
+      and hint.era < puzzle.shoebox.sketches.size
+      and puzzle.pieces.has(hint.building)
+  }
+
   for building in puzzle.pieces {
+    proof gaps_as_sorted(puzzle, building)
     gap = evidence.find_gap(evidence.findings(puzzle.shoebox.sketches, building)) else continue
+    proof gaps_are_true(puzzle, building, gap)
     return Hint { building, era: gap.absent, mistake: :out_of_order(gap) }
   }
 

@@ -66,3 +66,20 @@ pub proof fn only_the_nearer_hide(town: Plan, piece: Placement, era: Era, spot: 
       not fills(other, era, spot) or piece.street <= other.street
     }
 }
+
+// The building that shows at a spot is on a nearer street than any other that fills it.
+pub proof fn the_rest_are_behind(
+  town: Plan,
+  era: Era,
+  spot: Spot,
+  shown: Building,
+  other: Building,
+) {
+  require seen_at(town.placements, era, spot)?.building == shown
+  claim town.find(shown) is some(front)
+    and fills(front, era, spot)
+    and seen_at(town.placements, era, spot) == stroke_at(shown, front.lot, spot)
+    and if other != shown and town.find(other) is some(back) and fills(back, era, spot) {
+      front.street < back.street
+    }
+}
