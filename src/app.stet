@@ -2,7 +2,7 @@
 import extra/tui { Key }
 import ./deal { BoxNumber, Level }
 import ./game { Game, Refusal }
-import ./hints { Hint }
+import ./hints { Hint, is_in_play }
 
 // A notice lasts until the next key.
 pub type Notice = refused(Refusal) | hint(Hint) | solved
@@ -23,6 +23,7 @@ pub data App {
 }
 
 pub fn App.new(level: Level, number: BoxNumber) -> App {
+  claim is_in_play(result.game.puzzle)
   claim result.level == level
     and result.number == number
     and result.game.puzzle == deal.new_puzzle(level, number)
@@ -38,6 +39,10 @@ pub fn App.has_unfinished_work(self) -> Bool { @game.has_moves() and not @game.p
 pub fn App.press(edit self, key: Key) {
   claim if @notice is some(:refused(_)) { @game == old @game }
   claim if @notice is some(:solved) { @game.puzzle.is_solved() }
+  claim if is_in_play(old @game.puzzle) { is_in_play(@game.puzzle) }
+  claim if is_in_play(old @game.puzzle) and @notice is some(:hint(hint)) {
+    hint.is_true(@game.puzzle)
+  }
 
   was_solved = @game.puzzle.is_solved()
   @notice = none

@@ -115,6 +115,26 @@ pub proof fn moving_sketches_keeps_it_fair(
   }
 }
 
+pub proof fn a_swap_is_as_fair(
+  before: [Sketch],
+  after: [Sketch],
+  a: Int,
+  b: Int,
+  pieces: [Building],
+) {
+  require 0 < a < before.size, 0 < b < before.size, after == before.swapped(a, b)
+  claim is_fair(after, pieces) == is_fair(before, pieces)
+
+  spec moves = range_list(0, before.size).swapped(a, b)
+  prove every at in 0..before.size {
+    moves[at] == if at == a { b } else if at == b { a } else { at }
+  }
+
+  prove every at in 0..before.size { moves.has(at) } by { prove moves[moves[at]] == at }
+  if is_fair(before, pieces) { moving_sketches_keeps_it_fair(before, after, moves, pieces) }
+  if is_fair(after, pieces) { moving_sketches_keeps_it_fair(after, before, moves, pieces) }
+}
+
 // No sketch shows a building that the player doesn't have.
 pub proof fn what_is_seen_is_a_piece(
   sketches: [Sketch],

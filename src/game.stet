@@ -1,7 +1,7 @@
 // A puzzle in play: what's selected, what's in hand, and the moves that a player can make. This
 // module knows nothing about the screen.
 import ./buildings { Building }
-import ./fairness { can_be_given }
+import ./fairness { can_be_given, is_fair }
 import ./plan { Era, Lot, Placement, Street, lots_per_street }
 import ./puzzle { Puzzle, reproduces }
 import ./shoebox { Sketch }
@@ -27,11 +27,13 @@ spec fn fits(piece: Placement, puzzle: Puzzle) -> Bool {
   puzzle.pieces.has(piece.building) and piece.last < puzzle.shoebox.sketches.size
 }
 
-// The two have the same pieces and the same sketches, with the same one dated.
+// The two have the same pieces and the same sketches, with the same one dated. So if one is fair,
+// the other is, which is what the hints rely on.
 spec fn is_same_box(a: Puzzle, b: Puzzle) -> Bool {
   a.pieces == b.pieces
     and is_permutation(a.shoebox.sketches, b.shoebox.sketches)
     and a.shoebox.sketches[0] == b.shoebox.sketches[0]
+    and is_fair(a.shoebox.sketches, a.pieces) == is_fair(b.shoebox.sketches, b.pieces)
 }
 
 pub type Game {
@@ -114,6 +116,9 @@ pub fn Game.move_sketch(edit self, step: Int) {
   if target > @puzzle.shoebox.last_era() { return }
   before = @snapshot()
   if not @puzzle.shoebox.swap(@era, target) { fail Refusal.dated_sketch_stays }
+  proof fairness.a_swap_is_as_fair(
+    before.puzzle.shoebox.sketches, @puzzle.shoebox.sketches, @era, target, @puzzle.pieces,
+  )
   @past.push(before)
   @era = target
 }
