@@ -77,11 +77,22 @@ fn right_plans(puzzle: Puzzle) -> List<Plan> {
   plans.filter(plan => Puzzle { ..puzzle, plan }.is_solved())
 }
 
+// Each sketch keeps its letter.
+pub fn rearranged(shoebox: Shoebox, order: [Int]) -> Shoebox {
+  var moved = copy shoebox
+  for era in 1..order.size {
+    at = moved.sketches.find(shoebox.sketches[order[era]]) else panic("a sketch was lost")
+    expect moved.swap(era, at)
+  }
+
+  moved
+}
+
 // Tries every plan in every order.
 pub fn solve(level: Level, number: BoxNumber) -> Solved {
   dealt = deal.new_puzzle(level, number)
   solved = all_orders(level.sketches).filter_map(order => {
-    shoebox = Shoebox.new(order.map(at => dealt.shoebox.sketches[at].picture))
+    shoebox = rearranged(dealt.shoebox, order)
     puzzle = Puzzle { ..dealt, shoebox }
     answers = right_plans(puzzle)
     if answers.is_empty() { none } else { Solved { puzzle, answers } }

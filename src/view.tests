@@ -1,9 +1,9 @@
-// A Session runs the view with no terminal.
 import ./deal
 import ./lane { Retouch, answered, hotel, inn, kiln, silo }
 import ./plan { Placement }
 import ./shoebox
 import ./skyline
+import ./typing { render, type_keys }
 
 const up = "\x1b[A"
 const down = "\x1b[B"
@@ -13,17 +13,6 @@ const escape = "\x1b"
 
 fn lane_app(placements: [Placement]) -> App {
   App { level: :village, number: 1, game: game.Game.new(answered(placements)) }
-}
-
-fn render(edit session: ui.Session, edit app: App) -> Text {
-  session.render((edit provider) => with ui.View = edit provider { show(edit app) }).text()
-}
-
-// Returns the text on the screen after these keys are typed.
-fn type_keys(edit app: App, keys: Str, size: (Int, Int) = (80, 24)) -> Text {
-  var session = ui.Session.new(size)
-  session.send_keys(keys, uses_alt: false)
-  render(edit session, edit app)
 }
 
 test "a box is solved from the keyboard" {

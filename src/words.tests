@@ -17,6 +17,12 @@ test "a story admits that a building may have gone up unseen" {
   expect life_story(game).starts_with("Your Inn: built 1933-1966 (or hidden?),")
 }
 
+test "a building that may be hidden isn't said to have been absent" {
+  hidden = Hint { building: :inn, era: 1, mistake: :in_place_of(:hotel) }
+  expect hint(Game.new(answered([])), hidden)
+    == "In sketch B, the Inn stood behind the Hotel, or not at all."
+}
+
 test "the longest sentences fit the page" {
   var game = Game.new(answered([]))
   mistake: hints.Mistake =

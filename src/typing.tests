@@ -1,0 +1,15 @@
+// A Session runs the view with no terminal.
+import extra/term_ui as ui
+import ./app { App }
+import ./view { show }
+
+pub fn render(edit session: ui.Session, edit app: App) -> Text {
+  session.render((edit provider) => with ui.View = edit provider { show(edit app) }).text()
+}
+
+// Returns the text on the screen after these keys are typed.
+pub fn type_keys(edit app: App, keys: Str, size: (Int, Int) = (80, 24)) -> Text {
+  var session = ui.Session.new(size)
+  session.send_keys(keys, uses_alt: false)
+  render(edit session, edit app)
+}
