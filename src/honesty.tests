@@ -9,7 +9,7 @@ import ./game { Game }
 import ./plan { Placement, Plan }
 import ./puzzle { Puzzle }
 import ./shoebox { Shoebox }
-import ./skyline
+import ./skyline { Picture }
 import ./typing { type_keys }
 
 const status_row = 22
@@ -152,4 +152,74 @@ test "each kind of hint is true of every right answer" {
 test "so are the hints for any small box" (number: deal.BoxNumber, seed: Int) {
   set_time_limit(120s)
   _ = check_hints(solve(:village, number), seed, 8)
+}
+
+// Returns what the desk and the gallery each say of the selected building in the current sketch.
+fn captions(edit app: App) -> List<Text> {
+  desk = type_keys(edit app, "")
+  expect desk.lines()[status_row - 2].contains("In sketch {app.game.sketch().letter}:")
+  gallery = type_keys(edit app, "\t")
+  _ = type_keys(edit app, "\t")
+  top = gallery.lines().find_where(line => line.contains("► Sketch")) else panic("none is current")
+  note = gallery.lines()[top + 9].split(':').list()[app.game.era % 3 + 1]
+  [Text(desk.lines()[status_row - 1]), Text(note)].map(text => {
+    ["in view", "not there", "may be hidden"].filter(caption => text.contains(caption)).join("")
+  })
+}
+
+fn could_have_stood(solved: Solved, building: Building, era: Size) -> Bool {
+  solved.answers.any(answer => standing(answer, building, era) is not none)
+}
+
+fn has_sky_in_its_place(picture: Picture, piece: Placement) -> Bool {
+  for spot, stroke in picture {
+    if stroke is none and skyline.stroke_at(piece.building, piece.lot, spot) is not none {
+      return true
+    }
+  }
+
+  false
+}
+
+test "a building is only called not there if no right answer has it standing" {
+  set_time_limit(120s)
+  (level, number) = each((Level.village, 1), (Level.town, 1), (Level.city, 1), (Level.capital, 1))
+  solved = solve(level, number)
+  for era, sketch in solved.puzzle.shoebox.sketches {
+    for position, building in solved.puzzle.pieces {
+      var app = open(solved.puzzle, era)
+      app.game.select(position)
+      piece = solved.answers[0].find(building) else panic("a right answer has every piece")
+      said = captions(edit app)
+      if skyline.shows(sketch.picture, building) {
+        expect said == ["in view", "in view"]
+      } else if has_sky_in_its_place(sketch.picture, piece) {
+        expect said == ["not there", "not there"] and not could_have_stood(solved, building, era)
+      } else {
+        expect said == ["may be hidden", "may be hidden"]
+      }
+    }
+  }
+}
+
+test "a building's story admits doubt wherever another right answer has it standing longer" {
+  set_time_limit(120s)
+
+  // These boxes have buildings that may have gone up unseen, and ones that may have come down
+  // unseen.
+  solved = solve(each(Level.village, :town), each(1, 6, 10, 16))
+  for plan in solved.answers.first_items(5) + solved.answers.last_items(5) {
+    for position, building in solved.puzzle.pieces {
+      var app = open(Puzzle { ..solved.puzzle, plan }, 0)
+      app.game.select(position)
+      line = Text(type_keys(edit app, "").lines()[status_row])
+      (start, some(end)) = line.cut(',') else panic("a story has two halves")
+      piece = plan.find(building) else panic("a right answer has every piece")
+      if piece.first > 0 and could_have_stood(solved, building, piece.first - 1) {
+        expect start.contains("(or hidden?)")
+      }
+
+      if could_have_stood(solved, building, piece.last + 1) { expect end.contains("(or hidden?)") }
+    }
+  }
 }

@@ -2,10 +2,12 @@
 // selected one.
 import extra/tui { Frame, Run, Style }
 import ./evidence { Finding }
-import ./buildings
+import ./buildings { Building }
 import ./game { Game }
 import ./panels { bad, centered, faint, good, plain, strong, wash }
-import ./plan { Era, Placement }
+import ./plan { Era, Placement, Plan }
+import ./puzzle { is_right_answer }
+import ./shoebox { Sketch }
 import ./skyline { Picture }
 
 const header_rows = 2
@@ -20,6 +22,22 @@ pub table caption(finding: Finding) -> Str {
   :seen    => "in view"
   :absent  => "not there"
   :unknown => "may be hidden"
+}
+
+// If any right answer has a building standing, its caption leaves room for that.
+pub proof fn hidden_is_never_called_absent(
+  sketches: [Sketch],
+  order: [Int],
+  answer: Plan,
+  building: Building,
+  era: Era,
+) {
+  require is_right_answer(sketches, order, answer),
+    era < sketches.size,
+    answer.has_standing(building, era)
+  claim caption(evidence.findings(sketches, building)[order[era]]) is "in view" | "may be hidden"
+
+  evidence.findings_are_true(sketches, order, answer, building, era)
 }
 
 pub fn draw(game: Game, columns: Size, rows: Size) -> Frame {
