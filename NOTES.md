@@ -7,6 +7,9 @@
   an answer gives the first and last of those years in which each building stood.
 - **Should a game be saved?** The spec doesn't ask for it, so nothing is. A box's level and number
   deal the same puzzle again.
+- **May two sketches look the same?** The spec doesn't say. In about one box in ten, such as village 1,
+  the second-oldest sketch is just like the dated one. The order is still certain. Ruling that out
+  would change which boxes those numbers deal, so it's allowed.
 
 ## Rules that must always hold
 1. If my answer reproduces every sketch exactly, it's accepted, whatever history the box was made
@@ -16,6 +19,9 @@
 4. The game never tells me that a building was absent when it could have been hidden.
 5. Sorting never loses or repeats a sketch, and the dated one stays put.
 6. Every box can be solved, and its order can be worked out without guessing.
+7. What a hint tells me is true of every right answer.
+8. A move that's refused changes nothing, and no move leaves the box's years or pieces.
+9. A level and a number always deal the same box.
 
 ## Other rules
 - The view has no perspective. A sketch shows a building's lot, but only overlaps show its street.
@@ -23,6 +29,8 @@
 - Spans belong to years and not to sketches, so moving a sketch leaves the plan as it is.
 - A move that would share a lot or break a span is refused, with the reason. Trimming a span's only
   year takes the building off the plan.
+- The skyline and the ✓ and ✗ marks follow a piece in hand, even over a lot that's taken. The score
+  only counts what has been put down.
 - "Not there" is only said when the sketch has open sky where some of the building would be.
   Otherwise an unseen building "may be hidden", even if more reasoning could rule that out.
 - Every building in a box shows in some sketch, and at least one is hidden between two sightings.

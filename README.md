@@ -36,18 +36,37 @@ It needs a terminal of at least 80 by 24, and is easiest to read with 256 colors
 | `n` `?` `q` | New box, help, quit |
 
 ## What's proved
-- An answer is accepted exactly when its skylines equal every sketch, and the spots that are listed as
-  differences are exactly those that differ.
-- Each spot of a skyline shows the nearest standing building that fills it, and is sky only if none
-  does. Which spots a building fills is only tested.
-- On any plan, a building has one place and one unbroken span, and no two are on a lot at the same
-  time. The plan refuses a placement only if it would share a lot.
-- A building is never found to be absent from a sketch if any answer that reproduces all of the
-  sketches has it standing there. That it's found absent when open sky rules it out is only tested.
-- Moving sketches never loses or repeats one, and never moves the dated one.
+The proofs are about calls that return. They don't rule out a panic, and they stop short of the screen.
+
+- **Judging.** An answer is accepted exactly when its skylines equal every sketch. The spots that are
+  listed as differences are exactly those that differ, and with no piece in hand, a sketch gets ✓ just
+  when the judge says that it matches. Where the marks are drawn, and the score, are only tested.
+- **The view.** A building shows wherever it stands, unless one on a nearer street covers that spot,
+  and there's sky only where none stands. A building is only drawn above its own lots. Its shape
+  there is only tested.
+- **The plan.** A building has one place and one unbroken span, and no two are on a lot at the same
+  time. A placement is refused only if it would share a lot. Placing or removing a building leaves
+  the others as they were, and adds no other.
+- **Hidden buildings.** If any right answer has a building standing in a sketch, its caption there is
+  "in view" or "may be hidden". It's found absent just when it isn't seen, and there's open sky in its
+  way on every lot that the sketches allow. That the screen shows the caption for the right sketch
+  and building is only tested.
+- **Boxes.** Every box that's dealt can be solved with its own pieces. It has just one order in which
+  no building goes up twice, every right answer has that order, and it isn't dealt in it. The dealer
+  searches until a history passes its checks, which run on every deal. What's proved is that those
+  checks are enough, and not that the search ends.
+- **Hints.** There's a hint just when the answer is wrong. On a dealt box, after any keys, the mistake
+  that it names is one that the player's answer has and no right answer has, and it's about the order
+  until that's right. The sentence that puts it into words is only tested.
+- **Moves.** No move or undo loses or repeats a sketch or a piece, or moves the dated sketch. The year,
+  the selection and every span stay inside the box. A refused move changes nothing in the game. Undo
+  restores the answer as it was before the last change.
 
 ## What's only tested
-- That each box can be solved, and has just one order in which no building goes up twice. The dealer
-  searches until its own count of orders is one, and tests check 44 boxes by trying every order. That
-  the search ends isn't proved. The slowest of 800 boxes took 1.5 seconds.
-- The keys, undo, the hints, and all that's put on the screen, including the marks and the wording.
+- The words. Tests find every right answer to some dealt boxes by trial, read the hints, the captions
+  and "(or hidden?)" off the screen, and check them against each answer.
+- That a level and a number still deal the same box. 32 boxes are recorded.
+- That the dealer finds a box, that a box has its level's number of pieces and a building that hides
+  and returns, and that a player's moves can reach its answer. Tests check 44 boxes. The slowest of
+  800 took 1.5 seconds to deal.
+- Which move each key makes, and all that's drawn.
