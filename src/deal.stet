@@ -143,6 +143,7 @@ fn search(edit rng: Rng, level: Level) -> Plan? {
   pieces = rng.sample(Building.all, level.pieces)
   var history = Plan.new(), fewest = flaws(history, pieces, level)
   for change in 0..changes_per_search {
+    // The history only ever has the chosen pieces, in the level's years.
     invariant can_be_given(history, pieces, level.sketches)
 
     var changed = copy history
@@ -178,8 +179,6 @@ fn shuffled_order(edit rng: Rng, level: Level) -> List<Int> {
 
   var order = List.filled_by(level.sketches, era => era)
   while order.is_sorted() {
-    invariant is_order(order, level.sketches)
-
     spec before = order
     rng.shuffle(edit order[1..])
     proof a_shuffled_order(before, order, level.sketches)

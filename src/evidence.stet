@@ -186,15 +186,7 @@ pub proof fn right_lots_are_possible(
   claim if answer.find(building) is some(piece) { possible_lots(sketches, building).has(piece.lot) }
 
   if answer.find(building) is some(piece) {
-    prove every era in 0..sketches.size {
-      lines_up(sketches[order[era]].picture, building, piece.lot)
-    } by {
-      sketch_agrees(sketches[order[era]].picture, era, answer, building)
-    }
-
-    prove every at in 0..sketches.size { lines_up(sketches[at].picture, building, piece.lot) } by {
-      prove order.has(at)
-    }
+    prove every at in 0..sketches.size { lines_up(sketches[at].picture, building, piece.lot) }
   }
 }
 
@@ -263,24 +255,8 @@ pub proof fn order_changes_no_finding(
 
   claim has_one_lot(after, building) == has_one_lot(before, building)
 
-  prove every at in 0..before.size {
-    any sketch in after { sketch.picture == before[at].picture }
-  } by {
-    prove order.has(at)
-  }
-
-  prove every era in 0..after.size {
-    any sketch in before { sketch.picture == after[era].picture }
-  }
-
-  prove is_ever_seen(after, building) == is_ever_seen(before, building)
   prove every lot in 0..lots_per_street {
     could_be_on(after, building, lot) == could_be_on(before, building, lot)
-  }
-
-  prove every era in 0..after.size {
-    has_no_room(after, after[era].picture, building)
-      == has_no_room(before, after[era].picture, building)
   }
 }
 
@@ -292,9 +268,6 @@ pub proof fn one_possible_lot(sketches: [Sketch], building: Building) {
   prove every lot in 0..lots_per_street {
     could_be_on(sketches, building, lot) == possible_lots(sketches, building).has(lot)
   }
-
-  prove is_ever_seen(sketches, building)
-    or (could_be_on(sketches, building, 0) and could_be_on(sketches, building, 1))
 }
 
 // So where the sketches leave a building one lot, every right answer has it, and has it there.
@@ -310,16 +283,9 @@ pub proof fn one_lot_is_the_right_one(
     and possible_lots(sketches, building).has(lot) == (lot == piece.lot)
 
   right_lots_are_possible(sketches, order, answer, building)
-  prove every era in 0..sketches.size {
-    if skyline.shows(sketches[order[era]].picture, building) { answer.has_standing(building, era) }
-  } by {
-    findings_are_true(sketches, order, answer, building, era)
-  }
 
   prove every at in 0..sketches.size {
     if skyline.shows(sketches[at].picture, building) { answer.find(building) is not none }
-  } by {
-    prove order.has(at)
   }
 
   prove every other in 0..lots_per_street {

@@ -57,6 +57,7 @@ pub proof fn right_answers_agree_on_the_order(
     is_right_answer(sketches, other_order, other_answer)
   claim order == other_order
 
+  // Neither order has a gap, and only one order is like that.
   right_answers_have_no_gaps(sketches, pieces, order, answer)
   right_answers_have_no_gaps(sketches, pieces, other_order, other_answer)
 }
@@ -96,10 +97,6 @@ pub proof fn moving_sketches_keeps_it_fair(
   } by {
     no_gaps_before(before, after, moves, pieces, order)
     no_gaps_before(before, after, moves, pieces, other)
-    prove composed(moves, order) == composed(moves, other)
-    prove every era in 0..order.size { moves[order[era]] == moves[other[era]] } by {
-      prove composed(moves, order)[era] == composed(moves, other)[era]
-    }
   }
 
   prove every order: List<Int> {
@@ -126,11 +123,7 @@ pub proof fn a_swap_is_as_fair(
   claim is_fair(after, pieces) == is_fair(before, pieces)
 
   spec moves = range_list(0, before.size).swapped(a, b)
-  prove every at in 0..before.size {
-    moves[at] == if at == a { b } else if at == b { a } else { at }
-  }
 
-  prove every at in 0..before.size { moves.has(at) } by { prove moves[moves[at]] == at }
   if is_fair(before, pieces) { moving_sketches_keeps_it_fair(before, after, moves, pieces) }
   if is_fair(after, pieces) { moving_sketches_keeps_it_fair(after, before, moves, pieces) }
 }
@@ -146,16 +139,6 @@ pub proof fn what_is_seen_is_a_piece(
     at < sketches.size,
     skyline.shows(sketches[at].picture, building)
   claim pieces.has(building)
-
-  prove every order: List<Int> {
-    every answer: Plan {
-      if is_right_answer(sketches, order, answer) and can_be_given(answer, pieces, sketches.size) {
-        pieces.has(building)
-      }
-    }
-  } by {
-    evidence.findings_are_true(sketches, order, answer, building, order.find(at) else 0)
-  }
 }
 
 // It doesn't matter how the pieces are listed.
@@ -188,22 +171,12 @@ proof fn composed_is_an_order(moves: [Int], order: [Int], count: Int) {
   require is_order(moves, count), is_order(order, count)
   claim is_order(composed(moves, order), count)
   claim every era in 0..count { composed(moves, order)[era] == moves[order[era]] }
-
-  prove every at in 0..count { composed(moves, order).has(at) } by {
-    spec middle = moves.find(at) else 0
-    spec era = order.find(middle) else 0
-    prove composed(moves, order)[era] == at
-  }
 }
 
 proof fn inverse_is_an_order(moves: [Int], count: Int) {
   require is_order(moves, count)
   claim is_order(inverse(moves), count)
   claim every at in 0..count { moves[inverse(moves)[at]] == at }
-
-  prove every at in 0..count {
-    0 <= inverse(moves)[at] < count and moves[inverse(moves)[at]] == at
-  }
 
   prove every at in 0..count { inverse(moves).has(at) } by { prove inverse(moves)[moves[at]] == at }
 }
@@ -223,9 +196,5 @@ pub proof fn no_gaps_before(
     not leaves_gap(findings(before, building), composed(moves, order))
   } by {
     evidence.order_changes_no_finding(before, after, moves, building)
-    prove every era in 0..order.size {
-      findings(before, building)[composed(moves, order)[era]]
-        == findings(after, building)[order[era]]
-    }
   }
 }

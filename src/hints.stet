@@ -102,10 +102,6 @@ pub fn find(puzzle: Puzzle, current: Era) -> Hint? {
     }
   }
 
-  prove every era in 0..sketches.size { puzzle.matches(era) } by {
-    prove (current + steps_to(era, current, sketches.size)) % sketches.size == era
-  }
-
   none
 }
 
@@ -118,7 +114,6 @@ fn order_hint(puzzle: Puzzle) -> Hint? {
   }
 
   for building in puzzle.pieces {
-    proof gaps_as_sorted(puzzle, building)
     gap = evidence.find_gap(evidence.findings(puzzle.shoebox.sketches, building)) else continue
     proof gaps_are_true(puzzle, building, gap)
     return Hint { building, era: gap.absent, mistake: :out_of_order(gap) }

@@ -18,12 +18,6 @@ fn sketches_with(found: [Finding], wanted: Finding) -> Sketches {
 
   var set = 0
   for at, finding in found {
-    invariant 0 <= set < 1 << max_sketches
-    invariant every other in 0..max_sketches {
-      includes(set, other) == (other < at and found[other] == wanted)
-    }
-
-    proof adding(set, at)
     if finding == wanted { set |= 1 << at }
   }
 
@@ -72,7 +66,6 @@ pub fn count_without_gaps(sketch_count: Size, findings: [List<Finding>]) -> Int 
   var ways = List.filled(1 << sketch_count, 0)
   ways[1] = 1
   for set in 2..ways.size {
-    invariant ways.size == 1 << sketch_count
     invariant every done in 0..set {
       ways[done] == ways_to(trails, sketch_count, done, sketch_count)
     }

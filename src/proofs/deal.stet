@@ -7,8 +7,6 @@ proof fn the_history_is_a_right_answer(history: Plan, level: Level) {
   prove every era in 0..level.sketches {
     puzzle.reproduces(history.placements, era, sketches_of(history, level)[era].picture)
   }
-
-  prove every at in 0..level.sketches { range_list(0, level.sketches)[at] == at }
 }
 
 proof fn a_flawless_history_is_fair(history: Plan, pieces: [Building], level: Level) {
@@ -19,17 +17,12 @@ proof fn a_flawless_history_is_fair(history: Plan, pieces: [Building], level: Le
 
   spec sketches = sketches_of(history, level)
 
+  // The history itself solves the box.
   the_history_is_a_right_answer(history, level)
   fairness.solved_by(sketches, pieces, range_list(0, level.sketches), history)
 
   // Each piece is seen, so each has a place in the history.
-  prove every building in pieces { history.find(building) is not none } by {
-    prove every era in 0..level.sketches {
-      if skyline.shows(sketches[era].picture, building) { history.has_standing(building, era) }
-    } by {
-      evidence.findings_are_true(sketches, range_list(0, level.sketches), history, building, era)
-    }
-  }
+  prove every building in pieces { history.find(building) is not none }
 
   prove every building: Building {
     pieces_of(history).has(building) == (history.find(building) is not none)
@@ -42,12 +35,6 @@ proof fn a_shuffled_order(before: [Int], after: [Int], count: Int) {
   require is_order(before, count), after.size == count, after[0] == before[0]
   require is_permutation(after[1..], before[1..])
   claim is_order(after, count)
-
-  prove after == [after[0]] + after[1..] and before == [before[0]] + before[1..]
-  prove is_permutation(after, before)
-
-  permutation_distinct(after, before, at => at)
-  permutation_has_same_items(after, before)
 }
 
 proof fn a_shuffle_leaves_a_gap(history: Plan, level: Level, dealt: [Sketch], order: List<Int>) {
@@ -61,7 +48,5 @@ proof fn a_shuffle_leaves_a_gap(history: Plan, level: Level, dealt: [Sketch], or
   fairness.right_answers_have_no_gaps(sketches, pieces_of(history), unmoved, history)
   if has_no_gaps(dealt, pieces_of(history), unmoved) {
     fairness.no_gaps_before(sketches, dealt, order, pieces_of(history), unmoved)
-    prove fairness.composed(order, unmoved) == order
-    prove order == unmoved
   }
 }

@@ -7,11 +7,6 @@ spec fn is_in_order(puzzle: Puzzle) -> Bool {
   has_no_gaps(puzzle.shoebox.sketches, puzzle.pieces, unmoved(puzzle))
 }
 
-proof fn unmoved_is_an_order(puzzle: Puzzle) {
-  claim is_order(unmoved(puzzle), puzzle.shoebox.sketches.size)
-  claim every at in 0..puzzle.shoebox.sketches.size { unmoved(puzzle)[at] == at }
-}
-
 // Going around from the current era, this many steps lead to another.
 spec fn steps_to(era: Int, current: Int, count: Int) -> Int {
   claim if current >= 0 and 0 <= era < count {
@@ -26,7 +21,6 @@ spec fn steps_to(era: Int, current: Int, count: Int) -> Int {
 proof fn a_solved_box_has_no_gaps(puzzle: Puzzle) {
   claim if puzzle.is_solved() { is_in_order(puzzle) }
 
-  unmoved_is_an_order(puzzle)
   if puzzle.is_solved() {
     fairness.right_answers_have_no_gaps(
       puzzle.shoebox.sketches,
@@ -35,13 +29,6 @@ proof fn a_solved_box_has_no_gaps(puzzle: Puzzle) {
       puzzle.plan,
     )
   }
-}
-
-proof fn gaps_as_sorted(puzzle: Puzzle, building: Building) {
-  spec found = evidence.findings(puzzle.shoebox.sketches, building)
-  claim evidence.leaves_gap(found, unmoved(puzzle)) == evidence.has_gap(found)
-
-  unmoved_is_an_order(puzzle)
 }
 
 proof fn gaps_are_true(puzzle: Puzzle, building: Building, gap: Gap) {
@@ -98,16 +85,11 @@ proof fn spot_hint_holds(puzzle: Puzzle, era: Era, spot: Spot, answer: Plan) {
     is_right_answer(puzzle.shoebox.sketches, unmoved(puzzle), answer)
   claim spot_hint(puzzle, era, spot).holds_of(puzzle, unmoved(puzzle), answer)
 
-  unmoved_is_an_order(puzzle)
   spec sketch = puzzle.shoebox.sketches[era].picture
   prove skyline.seen_at(answer.placements, era, spot) == sketch[spot]
-  if sketch[spot] is some(wanted) {
-    lots_are_known(puzzle, answer, wanted.building)
-    skyline.the_rest_are_behind(answer, era, spot, wanted.building, wanted.building)
-  }
+  if sketch[spot] is some(wanted) { lots_are_known(puzzle, answer, wanted.building) }
 
   if skyline.seen_at(puzzle.plan.placements, era, spot) is some(drawn) {
-    lots_are_known(puzzle, answer, drawn.building)
     evidence.findings_are_true(
       puzzle.shoebox.sketches,
       unmoved(puzzle),
@@ -115,7 +97,6 @@ proof fn spot_hint_holds(puzzle: Puzzle, era: Era, spot: Spot, answer: Plan) {
       drawn.building,
       era,
     )
-    skyline.the_rest_are_behind(puzzle.plan, era, spot, drawn.building, drawn.building)
     if sketch[spot] is some(wanted) {
       skyline.the_rest_are_behind(answer, era, spot, wanted.building, drawn.building)
       skyline.the_rest_are_behind(puzzle.plan, era, spot, drawn.building, wanted.building)
@@ -141,6 +122,8 @@ proof fn spot_hints_are_true(puzzle: Puzzle, era: Era, spot: Spot) {
       }
     } by {
       fairness.right_answers_have_no_gaps(sketches, puzzle.pieces, order, answer)
+
+      // A fair box has one order without gaps, and the player has found it.
       prove order == unmoved(puzzle)
       spot_hint_holds(puzzle, era, spot, answer)
     }

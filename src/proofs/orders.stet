@@ -100,12 +100,13 @@ proof fn a_break_is_a_gap(found: [Finding], trail: Trail, order: [Int], era: Int
 
   start_includes(order, found.size, era)
   overlapping(trail.seen, start_of(order, era))
-  prove found[order[era]] is :absent
   prove every at in 0..max_sketches {
     if includes(trail.seen, at) { order.has(at) }
   }
 
+  // The gap's three sketches.
   prove any before in 0..era { found[order[before]] is :seen }
+  prove found[order[era]] is :absent
   prove any after in era..found.size { found[order[after]] is :seen }
 }
 
@@ -120,7 +121,6 @@ proof fn each_step_is_allowed(
   claim can_end(trails, start_of(order, era + 1), order[era])
   claim start_of(order, era + 1) > 1
 
-  start_includes(order, count, era)
   start_includes(order, count, era + 1)
   prove every row in 0..trails.size {
     not trails[row].is_broken_by(start_of(order, era), 1 << order[era])
@@ -178,6 +178,7 @@ proof fn two_ways(
   if a[era] == b[era] {
     two_ways(count, findings, trails, a, b, era)
   } else {
+    // Each of the two endings brings at least one way.
     one_way(count, findings, trails, a, era)
     one_way(count, findings, trails, b, era)
   }
@@ -199,8 +200,6 @@ proof fn open_orders_are_counted(count: Int, findings: [List<Finding>], trails: 
       }
     }
   } by {
-    ends_in_full_set(a, count)
-    ends_in_full_set(b, count)
     two_ways(count, findings, trails, a, b, count)
   }
 }
