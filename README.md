@@ -59,8 +59,9 @@ The proofs are about calls that return. They don't rule out a panic, and they st
   that it names is one that the player's answer has and no right answer has, and it's about the order
   until that's right. The sentence that puts it into words is only tested.
 - **Moves.** No move or undo loses or repeats a sketch or a piece, or moves the dated sketch. The year,
-  the selection and every span stay inside the box. A refused move changes nothing in the game. Undo
-  restores the answer as it was before the last change.
+  the selection and every span stay inside the box. A move is refused only if it would shift the
+  dated sketch, share a lot or break a span, and then it changes nothing in the game. Undo restores
+  the answer as it was before the last change, if there was one.
 
 ## What's only tested
 - The words. Tests find every right answer to some dealt boxes by trial, read the hints, the captions

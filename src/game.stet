@@ -112,6 +112,14 @@ pub fn Game.move_sketch(edit self, step: Int) {
   // Spans belong to years and not to sketches.
   claim @puzzle.plan == old @puzzle.plan
 
+  spec from = old @era
+  spec to = from + step
+  spec is_in_reach = to < (old @puzzle).shoebox.sketches.size
+  claim fails == (is_in_reach and min(from, to) <= 0)
+  claim if succeeds and is_in_reach {
+    @era == to and @puzzle.shoebox.sketches == (old @puzzle.shoebox.sketches).swapped(from, to)
+  }
+
   target = @era + step
   if target > @puzzle.shoebox.last_era() { return }
   before = @snapshot()
@@ -144,6 +152,11 @@ pub fn Game.put_back(edit self) { @held = none }
 
 // If the lot is taken, the piece stays in hand.
 pub fn Game.put_down(edit self) {
+  claim fails == (old @held is some(piece) and (old @puzzle.plan).obstacle(piece) is not none)
+  claim if succeeds and old @held is some(piece) {
+    @puzzle.plan.find(piece.building) == piece and @held is none
+  }
+
   held = @held else return
   if @puzzle.plan.find(held.building) != held { @place(held) }
   @held = none
@@ -163,6 +176,16 @@ fn Game.place(edit self, wanted: Placement) {
 
 // Changes whether the selected building stands in the current era.
 pub fn Game.toggle_era(edit self) {
+  // It's only refused if it would break the span or share a lot.
+  spec before = old @puzzle.plan
+  claim fails
+    == (before.find(@building()) is some(piece)
+      and (piece.first < @era < piece.last
+        or (piece.toggled(@era) is some(changed) and before.obstacle(changed) is not none)))
+  claim if succeeds and before.find(@building()) is not none {
+    @puzzle.plan.has_standing(@building(), @era) != before.has_standing(@building(), @era)
+  }
+
   placement = @puzzle.plan.find(@building()) else return @pick_up()
   if placement.first == @era == placement.last { return @remove() }
   @place(placement.toggled(@era) else fail Refusal.span_would_break(placement.building))
