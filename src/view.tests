@@ -51,6 +51,28 @@ test "the wrong wing of the right building doesn't match" {
   expect screen.contains("1 of 2 match") and screen.contains("A ✗  B ✓")
 }
 
+// In 1900, all that shows of the silo is a corner of its roof, just where the theater's is behind
+// it. This answer leaves the silo out of that year.
+test "without color, a skyline that's refused doesn't look just like its sketch" {
+  var puzzle = deal.new_puzzle(:village, 2567)
+  expect puzzle.shoebox.swap(1, 3)
+  for piece in [
+    Placement { building: :chapel, street: 0, lot: 2, first: 0, last: 1 },
+    Placement { building: :clock, street: 0, lot: 2, first: 2, last: 2 },
+    Placement { building: :silo, street: 1, lot: 2, first: 1, last: 3 },
+    Placement { building: :theater, street: 2, lot: 1, first: 0, last: 2 },
+    Placement { building: :inn, street: 2, lot: 1, first: 3, last: 3 },
+  ] {
+    puzzle.plan.place(piece)
+  }
+
+  var app = App { level: :village, number: 2567, game: game.Game.new(puzzle) }
+  screen = type_keys(edit app, "")
+  expect screen.contains("A ✗  D ✓  C ✓  B ✓")
+  rows = screen.lines()[2..2 + skyline.height].map(line => line.char_list())
+  expect rows.any(row => row[..skyline.width] != row[panel_stride..panel_stride + skyline.width])
+}
+
 test "the marks follow a piece in hand, and the score waits until it's put down" {
   var app = lane_app([inn, hotel, kiln, silo])
   screen = type_keys(edit app, "\r{right}")
