@@ -52,3 +52,39 @@ test "a picture is what painting the streets from back to front gives" (
 
   expect draw(town.placements, era) == canvas
 }
+
+const middle_lot = 2
+
+// Each way that one street can fill the middle lot: with nothing, or with any part of any building.
+fn fillings(street: plan.Street) -> List<List<Placement>> {
+  var found: List<List<Placement>> = [[]]
+  for building in Building.all {
+    for lot in middle_lot + 1 - building.lots..=middle_lot {
+      found.push([Placement { building, street, lot, first: 0, last: 0 }])
+    }
+  }
+
+  found
+}
+
+fn above_middle_lot(placements: [Placement]) -> List<Stroke?> {
+  List.filled_by(height * lot_width, at => {
+    seen_at(placements, 0, at / lot_width * width + middle_lot * lot_width + at % lot_width)
+  })
+}
+
+// The judge goes by which building shows at each spot, and without color a player has only the
+// characters to go by. What's above a lot depends only on what stands on it in each street, and any
+// part of a building can stand on the middle one, so this covers every skyline.
+test "two skylines that differ never have the same characters" {
+  var by_characters = Map<Text, List<Stroke?>>()
+  for front in fillings(0) {
+    for middle in fillings(1) {
+      for back in fillings(2) {
+        strokes = above_middle_lot(front + middle + back)
+        characters = strokes.map(stroke => "{stroke?.glyph else ' '}").join("")
+        expect by_characters.get_or_insert(characters, strokes) == strokes
+      }
+    }
+  }
+}
