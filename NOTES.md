@@ -13,7 +13,8 @@
 
 ## Rules that must always hold
 1. If my answer reproduces every sketch exactly, it's accepted, whatever history the box was made
-   from. If it doesn't, it isn't, and the marks show just where it differs.
+   from. If it doesn't, it isn't, and the marks show just where it differs. No difference
+   is one of color alone.
 2. A nearer building hides a farther one, and nothing else hides it.
 3. Each building stands in one place for one unbroken span, and no two are on a lot at the same time.
 4. The game never tells me that a building was absent when it could have been hidden.

@@ -11,7 +11,7 @@ Sketch D, as 1950?         Your skyline ✓ matches     Your plan for 1950
   ▲                          ▲                        └   ┘└   ┘└   ┘└────────┘
  /_\            /''''''\    /_\            /''''''\   ------ back street ------
 │(└)│          ┌─HOTEL──┐  │(└)│          ┌─HOTEL──┐  Clock  2    3    Hotel
-├┬┬┬┤          │╒═╕ ╭───╮  ├┬┬┬┤          │╒═╕ ╭───╮  └───┘└   ┘└   ┘└────────┘
+├┬┬┬┤          │╒═╕ ╓───╖  ├┬┬┬┤          │╒═╕ ╓───╖  └───┘└   ┘└   ┘└────────┘
 │/MARKET\      │/=\ │≡≡≡│  │/MARKET\      │/=\ │≡≡≡│  ----- middle street -----
 /\/\/\/\/\     /===\│≡≡≡│  /\/\/\/\/\     /===\│≡≡≡│    Market    3  Kiln Silo
 │o│o││o│o│     │=∩=││≡∩≡│  │o│o││o│o│     │=∩=││≡∩≡│  └────────┘└   ┘└───┘└───┘
@@ -66,6 +66,8 @@ The proofs are about calls that return. They don't rule out a panic, and they st
 ## What's only tested
 - The words. Tests find every right answer to some dealt boxes by trial, read the hints, the captions
   and "(or hidden?)" off the screen, and check them against each answer.
+- That the game can be played without color: two skylines that differ never have the same characters.
+  A test tries every way to fill a lot.
 - That a level and a number still deal the same box. 32 boxes are recorded.
 - That the dealer finds a box, that a box has its level's number of pieces and a building that hides
   and returns, and that a player's moves can reach its answer. Tests check 44 boxes. The slowest of

@@ -24,6 +24,9 @@ pub table Building | title: Str | lots: Size | wash: u8 {
 }
 
 // A dot is open air. A space is wall, which hides what's behind it.
+//
+// A building may show as only a corner, and perhaps without color. So where two can peek out from
+// behind the same others, they need different characters. A test in skyline.tests checks that.
 fn Building.drawing(self) -> Str {
   match self {
     :shed => """
@@ -42,7 +45,7 @@ fn Building.drawing(self) -> Str {
       │=∩=│
       """
     :silo => """
-      ╭───╮
+      ╓───╖
       │≡≡≡│
       │≡≡≡│
       │≡∩≡│
@@ -103,7 +106,7 @@ fn Building.drawing(self) -> Str {
       .......╓╖.
       .......║║.
       /|/|/|/║║┐
-      │ WORKS  │
+      │  WORKS │
       │## ## ##│
       │## ∩∩ ##│
       """
@@ -134,7 +137,7 @@ fn Building.drawing(self) -> Str {
       │   ∩∩   │
       """
     :station => """
-      .....╭───╮.....
+      .....╒═══╕.....
       ╭────╯(┘)╰────╮
       │== STATION ==│
       │╭─╮ ╭───╮ ╭─╮│

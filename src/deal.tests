@@ -105,10 +105,10 @@ fn fingerprint(level: Level, numbers: [BoxNumber]) -> Text {
 test "a number deals the box that it always has" {
   set_time_limit(120s)
   (level, recorded) = each(
-    (Level.village, "81e3b92ffbc07fd4"),
-    (Level.town, "867855198b28b2e5"),
-    (Level.city, "41f75a3dc702af08"),
-    (Level.capital, "7d031a3df899ce4a"),
+    (Level.village, "10fb8eef42df6369"),
+    (Level.town, "dd0ed76703db6e8f"),
+    (Level.city, "81a162eea0df75e0"),
+    (Level.capital, "e7716f277483a621"),
   )
   expect fingerprint(level, [1, 2, 3, 42, 256, 9999, 1 << 32, Int.max_value()]) == recorded
 }
