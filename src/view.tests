@@ -106,6 +106,14 @@ test "sketches are sorted in the gallery, where the plan can't be changed unseen
   expect type_keys(edit app, "\t").contains("Your plan for 1933") and app.game.preview() == [inn]
 }
 
+test "undo stays in the gallery for a sketch, and turns to the desk for the plan" {
+  var app = lane_app([])
+  expect type_keys(edit app, "\r\r\t{right}>u").contains("► Sketch B, as 1933?")
+  screen = type_keys(edit app, "u")
+  expect app.game.preview().is_empty()
+  expect screen.contains("Your plan for 1900") and screen.contains("Inn: not on your plan yet.")
+}
+
 test "a hint turns to the sketch and the building that it's about" {
   var app = lane_app([inn, hotel, silo])
   expect type_keys(edit app, "h").contains("Sketch D shows the Kiln, so it stood in 2000.")
