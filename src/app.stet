@@ -44,6 +44,9 @@ pub fn App.press(edit self, key: Key) {
     hint.is_true(@game.puzzle)
   }
 
+  // The gallery doesn't show the plan, so a key that changes it ends on the desk.
+  claim @game.puzzle.plan == old @game.puzzle.plan or @screen is :desk
+
   was_solved = @game.puzzle.is_solved()
   @notice = none
   @dispatch(key) catch reason { @notice = :refused(reason) }
