@@ -30,6 +30,7 @@
 - Spans belong to years and not to sketches, so moving a sketch leaves the plan as it is.
 - A move that would share a lot or break a span is refused, with the reason. Trimming a span's only
   year takes the building off the plan.
+- The plan never changes behind the gallery. Undoing a change to it there turns back to the desk.
 - The skyline and the ✓ and ✗ marks follow a piece in hand, even over a lot that's taken. The score
   only counts what has been put down.
 - "Not there" is only said when the sketch has open sky where some of the building would be.

@@ -61,7 +61,8 @@ The proofs are about calls that return. They don't rule out a panic, and they st
 - **Moves.** No move or undo loses or repeats a sketch or a piece, or moves the dated sketch. The year,
   the selection and every span stay inside the box. A move is refused only if it would shift the
   dated sketch, share a lot or break a span, and then it changes nothing in the game. Undo restores
-  the answer as it was before the last change, if there was one.
+  the answer as it was before the last change, if there was one. A key that changes the plan never
+  leaves you among the side-by-side sketches, where you couldn't see that.
 
 ## What's only tested
 - The words. Tests find every right answer to some dealt boxes by trial, read the hints, the captions

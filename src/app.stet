@@ -47,9 +47,10 @@ pub fn App.press(edit self, key: Key) {
   // The gallery doesn't show the plan, so a key that changes it ends on the desk.
   claim @game.puzzle.plan == old @game.puzzle.plan or @screen is :desk
 
-  was_solved = @game.puzzle.is_solved()
+  (was_solved, plan_before) = (@game.puzzle.is_solved(), @game.puzzle.plan)
   @notice = none
   @dispatch(key) catch reason { @notice = :refused(reason) }
+  if @game.puzzle.plan != plan_before { @screen = :desk }
   if @game.puzzle.is_solved() and not was_solved {
     (@notice, @screen) = (:solved, :desk)
     @game.go_to_era(0)
