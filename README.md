@@ -59,10 +59,12 @@ The proofs are about calls that return. They don't rule out a panic, and they st
   that it names is one that the player's answer has and no right answer has, and it's about the order
   until that's right. The sentence that puts it into words is only tested.
 - **Moves.** No move or undo loses or repeats a sketch or a piece, or moves the dated sketch. The year,
-  the selection and every span stay inside the box. A move is refused only if it would shift the
-  dated sketch, share a lot or break a span, and then it changes nothing in the game. Undo restores
-  the answer as it was before the last change, if there was one. A key that changes the plan never
-  leaves you among the side-by-side sketches, where you couldn't see that.
+  the selection and every span stay inside the box. A move changes no building but the one that's
+  selected or in hand, and carrying a piece keeps its span. Moving a sketch, putting a piece down or
+  changing a span is refused only if it would shift the dated sketch, share a lot or break a span,
+  and then it changes nothing in the game. Undo restores the answer as it was before the last change,
+  if there was one. A key that changes the plan never leaves you among the side-by-side sketches,
+  where you couldn't see that.
 
 ## What's only tested
 - The words. Tests find every right answer to some dealt boxes by trial, read the hints, the captions
@@ -73,4 +75,5 @@ The proofs are about calls that return. They don't rule out a panic, and they st
 - That the dealer finds a box, that a box has its level's number of pieces and a building that hides
   and returns, and that a player's moves can reach its answer. Tests check 44 boxes. The slowest of
   800 took 1.5 seconds to deal.
-- Which move each key makes, and all that's drawn.
+- Which move each key makes, where the arrows take the year, the selection or a piece in hand, and
+  all that's drawn.

@@ -63,6 +63,16 @@ pub type Game {
     (@puzzle == old @puzzle and @past == old @past) or @past == old @past + [(old self).snapshot()]
   }
 
+  // A move changes no building but the one that's selected or in hand. `place` is private, and
+  // this covers the moves that call it.
+  claim every method except [undo, place] {
+    every piece: Placement {
+      piece.building == (old self).building()
+        or piece.building == (old @held)?.building
+        or @puzzle.plan.placements.has(piece) == (old @puzzle.plan.placements).has(piece)
+    }
+  }
+
 pub fn Game.new(take puzzle: Puzzle) -> Game {
   proved require is_inside(puzzle, 0, 0)
   claim result.puzzle == old puzzle
@@ -134,6 +144,9 @@ pub fn Game.move_sketch(edit self, step: Int) {
 // A piece that's new to the plan stands only in the current era. For any other, the view turns to
 // an era in which it stands, so that the player can see it move.
 pub fn Game.pick_up(edit self) {
+  claim @puzzle == old @puzzle and @held?.building == @building()
+  claim if @puzzle.plan.find(@building()) is some(piece) { @held == piece }
+
   held = @puzzle.plan.find(@building())
     else Placement { building: @building(), street: 0, lot: 0, first: @era, last: @era }
   @era = @era.clamp(held.first, held.last)
@@ -142,6 +155,13 @@ pub fn Game.pick_up(edit self) {
 
 // Moves the piece in hand, unless that would take it off the edge of the plan.
 pub fn Game.carry(edit self, streets_back: Int, lots_right: Int) {
+  // It stays the same building, with the same span.
+  claim @puzzle == old @puzzle
+  claim if old @held is some(before) {
+    @held is some(after)
+      and (after.building, after.first, after.last) == (before.building, before.first, before.last)
+  }
+
   held = @held else return
   street = Street.of(held.street + streets_back) else return
   lot = Lot.of(held.lot + lots_right) else return
@@ -192,6 +212,8 @@ pub fn Game.toggle_era(edit self) {
 }
 
 pub fn Game.remove(edit self) {
+  claim succeeds and @puzzle.plan.find((old self).building()) is none
+
   if @puzzle.plan.find(@building()) is none { return }
   @past.push(@snapshot())
   @puzzle.plan.remove(@building())
