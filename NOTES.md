@@ -10,6 +10,12 @@
 - **May two sketches look the same?** The spec doesn't say. In about one box in ten, such as village 1,
   the second-oldest sketch is just like the dated one. The order is still certain. Ruling that out
   would change which boxes those numbers deal, so it's allowed.
+- **May a piece over a taken lot earn a ✓?** The marks follow the piece in hand, so every one can be ✓
+  while the status line says that the lot is taken. The piece can't be put down there, and the score
+  doesn't count it. The alternative is to show no marks until it's over a free lot.
+- **Should keys work while the window is too small?** They do, so `x` takes a building off the plan
+  behind "Enlarge the window", and at the start the help covers that message. The alternative is to
+  ignore every key but `q` until the window fits.
 
 ## Rules that must always hold
 1. If my answer reproduces every sketch exactly, it's accepted, whatever history the box was made

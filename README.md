@@ -73,7 +73,7 @@ The proofs are about calls that return. They don't rule out a panic, and they st
   A test tries every way to fill a lot.
 - That a level and a number still deal the same box. 32 boxes are recorded.
 - That the dealer finds a box, that a box has its level's number of pieces and a building that hides
-  and returns, and that a player's moves can reach its answer. Tests check 44 boxes. The slowest of
-  800 took 1.5 seconds to deal.
+  and returns, and that a player's moves can reach its answer. Tests check 44 boxes. Every box that
+  can come up at random, 1 to 9999 of each level, has been dealt once, and the slowest took 1.8 seconds.
 - Which move each key makes, where the arrows take the year, the selection or a piece in hand, and
   all that's drawn.
