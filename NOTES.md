@@ -1,15 +1,6 @@
 # Notes
 
 ## Open questions about the spec
-- **Which view is dated?** The spec doesn't say. Here it's always the oldest, of 1900.
-- **How exact is "when it was torn down"?** Sketches can only place that between two of them. Here
-  the years in which sketches were drawn are known, though not which sketch is from which year, and
-  an answer gives the first and last of those years in which each building stood.
-- **Should a game be saved?** The spec doesn't ask for it, so nothing is. A box's level and number
-  deal the same puzzle again.
-- **May two sketches look the same?** The spec doesn't say. In about one box in ten, such as village 1,
-  the second-oldest sketch is just like the dated one. The order is still certain. Ruling that out
-  would change which boxes those numbers deal, so it's allowed.
 - **May a piece over a taken lot earn a ✓?** The marks follow the piece in hand, so every one can be ✓
   while the status line says that the lot is taken. The piece can't be put down there, and the score
   doesn't count it. The alternative is to show no marks until it's over a free lot.
@@ -31,6 +22,10 @@
 9. A level and a number always deal the same box.
 
 ## Other rules
+- The dated view is the oldest, of 1900.
+- The years in which sketches were drawn are known and evenly spaced, though not which sketch is from
+  which. An answer gives the first and last of those years in which each building stood.
+- The second-oldest sketch may look just like the dated one, as in village 1.
 - The view has no perspective. A sketch shows a building's lot, but only overlaps show its street.
 - A building's looks, and a sketch's letter, are no clue to its age.
 - Spans belong to years and not to sketches, so moving a sketch leaves the plan as it is.
@@ -45,4 +40,5 @@
 - A box is never dealt in the right order.
 - A hint is about the order until that's right, and only says what the sketches show. Hints are free.
 - Solving a box plays its century through once. The answer can still be changed afterward.
-- Quitting with `q` asks first if an unsolved box has moves. Ctrl-C doesn't ask, and exits with 130.
+- Nothing is saved. Quitting with `q` asks first if an unsolved box has moves. Ctrl-C doesn't ask, and
+  exits with 130.
