@@ -87,6 +87,57 @@ test "a piece in hand says whose lot it's over, and Esc puts it back" {
   expect app.game.preview() == [inn, hotel]
 }
 
+// Village 1 in its right order, with every building right but the flats, which are at back 5. They
+// are selected, in 2000.
+fn village_with_flats_astray() -> App {
+  var app = App.new(:village, 1)
+  for keys in [
+    "{right}>",
+    "{left}{left}\r{up}{right}\r{right.repeat(3)} ",         // the bank
+    "{down}\r{up}{up}{right.repeat(4)}\r{left.repeat(3)} ",  // the flats
+    "{down}{right.repeat(3)}\r{up}{right.repeat(3)}\r",      // the shed
+    "{down}{left}\r{right}{right}\r{left}{left} ",           // the theater
+    "{down}{right}{right}\r\r{right} ",                      // the works
+    up.repeat(3),
+  ] {
+    _ = type_keys(edit app, keys)
+  }
+
+  app
+}
+
+fn carry_flats_to_front_1(edit app: App) -> Text {
+  type_keys(edit app, "\r{down}{down}{left.repeat(4)}")
+}
+
+test "a piece that would look right on a taken lot gets ! in those years, and ✓ one street back" {
+  var app = village_with_flats_astray()
+  taken = carry_flats_to_front_1(edit app)
+  expect taken.contains("A ✓  C ✓  B !  D !") and taken.contains("Your skyline ! lot taken")
+  expect taken.contains("0 of 4 match")
+  expect type_keys(edit app, "\r").contains("You have the Works on that lot in 1966.")
+  expect app.notice is some(:refused(_))
+
+  free = type_keys(edit app, up)
+  expect free.contains("A ✓  C ✓  B ✓  D ✓") and free.contains("Your skyline ✓ matches")
+  expect type_keys(edit app, "\r").contains("Solved! 4 of 4 match")
+}
+
+test "the title only says that the lot is taken in a year when it is" {
+  var app = village_with_flats_astray()
+  _ = type_keys(edit app, left.repeat(3))
+  screen = carry_flats_to_front_1(edit app)
+  expect screen.contains("A ✓  C ✓  B !  D !") and screen.contains("Your skyline ✓ matches")
+  expect type_keys(edit app, escape).contains("A ✗  C ✗  B ✗  D ✗")
+}
+
+test "a taken lot gets ! even if the pictures differ, and a piece's own place isn't taken" {
+  var app = App.new(:village, 1)
+  expect type_keys(edit app, "\r\r{down}\r").contains("A !  B ✗  C ✗  D ✗")
+  expect type_keys(edit app, "{escape}{up}\r").contains("A ✗  B ✗  C ✗  D ✗")
+  expect app.game.held?.building == :bank
+}
+
 test "a refusal is shown until the next key" {
   var app = lane_app([])
   expect type_keys(edit app, ">").contains("Sketch A is dated 1900, so it stays first.")
