@@ -77,6 +77,17 @@ fn mark(game: Game, era: Era) -> Run {
   }
 }
 
+// If every year shows ✓, the box is solved, or putting down the piece in hand solves it. This is
+// only here for its claim, which can't make the move itself.
+pub fn ticks_can_be_trusted(game: Game) -> Bool {
+  spec eras = game.puzzle.shoebox.sketches.size
+  claim if every era in 0..eras { mark(game, era).text == "✓" } { succeeds and result }
+
+  var after = copy game
+  after.put_down()
+  after.puzzle.is_solved()
+}
+
 fn draw_header(edit frame: Frame, game: Game) {
   frame.put(name_column, 1, "Building", faint)
   frame.put(place_column, 1, "Stood at", faint)

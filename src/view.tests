@@ -138,6 +138,46 @@ test "a taken lot gets ! even if the pictures differ, and a piece's own place is
   expect app.game.held?.building == :bank
 }
 
+// Counts the buildings on each lot, so that it doesn't depend on how the game finds a clash.
+fn has_crowded_lot(town: [Placement], era: Int) -> Bool {
+  lots = town
+    .filter(piece => piece.first <= era <= piece.last)
+    .flat_map(piece => List.filled_by(piece.building.lots, at => (piece.street, piece.lot + at)))
+  Set.of(lots).size < lots.size
+}
+
+test "any piece in hand, with any span and over any lot, gets the right mark in each year" {
+  set_time_limit(120s)
+  history = [inn, hotel, kiln, silo]
+  (position, first) = (each(0..4), each(0..4))
+  piece = Placement { ..history[position], street: 2, lot: 0, first, last: each(first..4) }
+  others = history.filter(other => other.building != piece.building)
+  for street in 0..3 {
+    for lot in 0..=5 - piece.building.lots {
+      var app = lane_app(others + [piece])
+      _ = type_keys(
+        edit app,
+        "{down.repeat(position)}\r{down.repeat(2 - street)}{right.repeat(lot)}",
+      )
+      town = others + [Placement { ..piece, street, lot }]
+      for era, sketch in copy app.game.puzzle.shoebox.sketches {
+        (mark, verdict) = if has_crowded_lot(town, era) {
+          ("!", "lot taken")
+        } else if skyline.draw(town, era) == sketch.picture {
+          ("✓", "matches")
+        } else {
+          ("✗", "differs")
+        }
+
+        app.game.go_to_era(era)
+        screen = type_keys(edit app, "")
+        expect screen.contains("{sketch.letter} {mark}")
+        expect screen.contains("Your skyline {mark} {verdict}")
+      }
+    }
+  }
+}
+
 test "a refusal is shown until the next key" {
   var app = lane_app([])
   expect type_keys(edit app, ">").contains("Sketch A is dated 1900, so it stays first.")
