@@ -1,9 +1,6 @@
 # Notes
 
 ## Open questions about the spec
-- **May a piece over a taken lot earn a ✓?** The marks follow the piece in hand, so every one can be ✓
-  while the status line says that the lot is taken. The piece can't be put down there, and the score
-  doesn't count it. The alternative is to show no marks until it's over a free lot.
 - **Should keys work while the window is too small?** They do, so `x` takes a building off the plan
   behind "Enlarge the window", and at the start the help covers that message. The alternative is to
   ignore every key but `q` until the window fits.
@@ -20,6 +17,7 @@
 7. What a hint tells me is true of every right answer.
 8. A move that's refused changes nothing, and no move leaves the box's years or pieces.
 9. A level and a number always deal the same box.
+10. If every year shows ✓, the box is solved, or putting down the piece in hand solves it.
 
 ## Other rules
 - The dated view is the oldest, of 1900.
@@ -32,8 +30,10 @@
 - A move that would share a lot or break a span is refused, with the reason. Trimming a span's only
   year takes the building off the plan.
 - The plan never changes behind the gallery. Undoing a change to it there turns back to the desk.
-- The skyline and the ✓ and ✗ marks follow a piece in hand, even over a lot that's taken. The score
-  only counts what has been put down.
+- The skyline and the ✓ and ✗ marks follow a piece in hand. The score only counts what has been put
+  down.
+- A year in which the piece in hand would share a lot with another building has `!` in place of ✓ or
+  ✗, whether or not the pictures agree. On the desk, that year's skyline is titled "! lot taken".
 - "Not there" is only said when the sketch has open sky where some of the building would be.
   Otherwise an unseen building "may be hidden", even if more reasoning could rule that out.
 - Every building in a box shows in some sketch, and at least one is hidden between two sightings.

@@ -41,6 +41,9 @@ The proofs are about calls that return. They don't rule out a panic, and they st
 - **Judging.** An answer is accepted exactly when its skylines equal every sketch. The spots that are
   listed as differences are exactly those that differ, and with no piece in hand, a sketch gets ✓ just
   when the judge says that it matches. Where the marks are drawn, and the score, are only tested.
+- **Ticks.** If every year gets ✓, the box is solved, or the piece in hand can be put down, and that
+  solves it. A year gets `!` just when the piece in hand would share a lot with another building in
+  that year. That the timeline and the skyline's title show these marks is only tested.
 - **The view.** A building shows wherever it stands, unless one on a nearer street covers that spot,
   and there's sky only where none stands. A building is only drawn above its own lots. Its shape
   there is only tested.

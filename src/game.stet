@@ -96,7 +96,22 @@ pub fn Game.preview(self) -> List<Placement> {
   @puzzle.plan.placements.filter(placement => placement.building != held.building) + [held]
 }
 
-// Where the previewed skyline differs from an era's sketch. Every mark on the desk comes from this.
+// Returns true if, in this era, the piece in hand would share a lot with another building.
+pub fn Game.is_lot_taken(self, era: Era) -> Bool {
+  claim result
+    == (@held is some(piece) and any other in @puzzle.plan.placements {
+      other.building != piece.building
+        and other.clashes_with(piece)
+        and other.stands_in(era)
+        and piece.stands_in(era)
+    })
+
+  held = @held else return false
+  held.stands_in(era)
+    and @puzzle.plan.obstacle(Placement { ..held, first: era, last: era }) is not none
+}
+
+// Where the previewed skyline differs from an era's sketch. Each ✓ and ✗ comes from this.
 pub fn Game.differences(self, era: Era) -> List<Spot> {
   require era < @puzzle.shoebox.sketches.size
   claim every spot in 0..spot_count {
@@ -175,6 +190,13 @@ pub fn Game.put_down(edit self) {
   claim fails == (old @held is some(piece) and (old @puzzle.plan).obstacle(piece) is not none)
   claim if succeeds and old @held is some(piece) {
     @puzzle.plan.find(piece.building) == piece and @held is none
+  }
+
+  // The plan becomes the one that was previewed.
+  claim if succeeds {
+    every piece: Placement {
+      @puzzle.plan.placements.has(piece) == (old self).preview().has(piece)
+    }
   }
 
   held = @held else return

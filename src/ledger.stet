@@ -70,21 +70,43 @@ fn mark(game: Game, era: Era) -> Run {
     result.text == if game.puzzle.matches(era) { "✓" } else { "✗" }
   }
 
-  if game.differences(era).is_empty() {
+  claim (result.text == "!") == game.is_lot_taken(era)
+
+  if game.is_lot_taken(era) {
+    Run { text: "!", style: bad }
+  } else if game.differences(era).is_empty() {
     Run { text: "✓", style: good }
   } else {
     Run { text: "✗", style: bad }
   }
 }
 
-// If every year shows ✓, the box is solved, or putting down the piece in hand solves it. This is
-// only here for its claim, which can't make the move itself.
+// If every year shows ✓, the box is solved, or putting down the piece in hand solves it. A lemma
+// can't make a move, so this tries the rule on a copy of the game, and is only here for its claim.
 pub fn ticks_can_be_trusted(game: Game) -> Bool {
-  spec eras = game.puzzle.shoebox.sketches.size
-  claim if every era in 0..eras { mark(game, era).text == "✓" } { succeeds and result }
+  claim succeeds and result
+
+  eras = game.puzzle.shoebox.sketches.size
+  for era in 0..eras {
+    if mark(game, era).text != "✓" { return true }
+  }
+
+  // A lot that's taken has a ! in the first year that the two buildings share.
+  prove if game.held is some(piece) and game.puzzle.plan.obstacle(piece) is some(other) {
+    mark(game, max(piece.first, other.first)).text == "!"
+  }
 
   var after = copy game
   after.put_down()
+  prove every era in 0..eras {
+    every spot in 0..skyline.spot_count {
+      skyline.seen_at(after.puzzle.plan.placements, era, spot)
+        == skyline.seen_at(game.preview(), era, spot)
+    }
+  } by {
+    skyline.order_makes_no_difference(after.puzzle.plan, game.preview(), era, spot)
+  }
+
   after.puzzle.is_solved()
 }
 

@@ -79,7 +79,9 @@ pub fn sketch_title(game: Game, era: plan.Era) -> Text {
 pub fn answer_panel(game: Game) -> Frame {
   drawn = skyline.draw(game.preview(), game.era)
   spots = game.differences(game.era)
-  var panel = if spots.is_empty() {
+  var panel = if game.is_lot_taken(game.era) {
+    picture_panel("Your skyline ! lot taken", bad, drawn)
+  } else if spots.is_empty() {
     picture_panel("Your skyline ✓ matches", good, drawn)
   } else {
     picture_panel("Your skyline ✗ differs", strong, drawn)

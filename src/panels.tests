@@ -31,6 +31,16 @@ test "what's drawn and shouldn't be is red, and a hidden building isn't marked" 
   expect marked_as_wrong(answer_panel(game)) == [`/^\`, `/INN\`, "│□∩□│"]
 }
 
+test "over a taken lot, the title is a refusal's color, and the picture keeps its marks" {
+  var game = Game.new(answered([inn, hotel, kiln, silo]))
+  game.select(3)
+  game.pick_up()
+  game.carry(-1, -3)
+  panel = answer_panel(game)
+  expect panel.runs()[0][0] == tui.Run { text: "Your skyline ! lot taken", style: bad }
+  expect marked_spots(panel).sorted() == game.differences(0) and not game.differences(0).is_empty()
+}
+
 fn marked_spots(panel: Frame) -> List<Int> {
   var spots = List<Int>()
   for row, runs in panel.runs() {

@@ -67,6 +67,12 @@ pub proof fn only_the_nearer_hide(town: Plan, piece: Placement, era: Era, spot: 
     }
 }
 
+// A plan's buildings look the same in whatever order they're listed.
+pub proof fn order_makes_no_difference(town: Plan, listed: [Placement], era: Era, spot: Spot) {
+  require every piece: Placement { town.placements.has(piece) == listed.has(piece) }
+  claim seen_at(town.placements, era, spot) == seen_at(listed, era, spot)
+}
+
 // The building that shows at a spot is on a nearer street than any other that fills it.
 pub proof fn the_rest_are_behind(
   town: Plan,
