@@ -19,8 +19,30 @@ test "q quits, and the terminal is put back" {
   expect Stdout.out.contains("Village, box") and Stdout.out.contains("Press any key.")
 }
 
+test "started in a window that's too small, it shows no help, and one q quits" {
+  run_as_written()
+  (Terminal.columns, Terminal.rows) = (70, 20)
+  Stdin.after(1s, each("q", " q"))
+  Stdin.after(2s, "\x03")  // This ends the test if the q didn't.
+  expect main() == 0
+  expect Stdout.out.contains("q quits.") and not Stdout.out.contains("Skylines Out of Order")
+}
+
+test "q and y quit a game with moves after its window has shrunk" {
+  run_as_written()
+  Env.arguments = ["village", "1"]
+  Stdin.after(1s, "\r\r")
+  Terminal.after(2s, 60, 20)
+  Signals.after(2s, :winch)
+  Stdin.after(3s, "q")
+  Stdin.after(4s, "y")
+  expect main() == 0
+  expect Stdout.out.contains("q quits.") and Stdout.out.contains("Your work isn't saved.")
+}
+
 test "Ctrl-C isn't a success" {
   run_as_written()
+  (Terminal.columns, Terminal.rows) = each((80, 24), (70, 20))
   Stdin.after(1s, "\x03")
   expect main() == 130
 }

@@ -10,6 +10,16 @@ pub fn render(edit session: ui.Session, edit app: App) -> Text {
 // Returns the text on the screen after these keys are typed.
 pub fn type_keys(edit app: App, keys: Str, size: (Int, Int) = (80, 24)) -> Text {
   var session = ui.Session.new(size)
+  resize_and_type(edit session, edit app, size, keys)
+}
+
+pub fn resize_and_type(
+  edit session: ui.Session,
+  edit app: App,
+  size: (Int, Int),
+  keys: Str,
+) -> Text {
+  session.resize(size)
   session.send_keys(keys, uses_alt: false)
   render(edit session, edit app)
 }

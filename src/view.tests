@@ -3,7 +3,7 @@ import ./lane { Retouch, answered, hotel, inn, kiln, silo }
 import ./plan { Placement }
 import ./shoebox
 import ./skyline
-import ./typing { render, type_keys }
+import ./typing { render, resize_and_type, type_keys }
 
 const up = "\x1b[A"
 const down = "\x1b[B"
@@ -188,6 +188,44 @@ test "a refusal is shown until the next key" {
 test "a window that's too small says so" {
   var app = lane_app([inn, hotel, kiln, silo])
   expect type_keys(edit app, "", each((79, 24), (80, 23))).contains("Enlarge the window.")
+}
+
+const too_small = "Needs 80 by 24.\nEnlarge the window.\nq quits."
+
+fn trimmed(screen: Str) -> Text {
+  screen.lines().map(line => line.trim_end()).join("\n").trim_end()
+}
+
+test "keys do nothing while the window is too small, and aren't kept for later" {
+  size = each((79, 24), (80, 23))
+  (start, keys) = each(
+    ("\r\r", ["x", "u", right, down, "\t", "h", "?", "n", "2"]),
+    ("\r\r\r", ["\r", escape, "x", "u", right, down, "\t", "h", "?"]),
+  )
+  var app = App.new(:village, 1), session = ui.Session.new((80, 24))
+  before = resize_and_type(edit session, edit app, (80, 24), start)
+  screens = keys.map(key => trimmed(resize_and_type(edit session, edit app, size, key)))
+  expect resize_and_type(edit session, edit app, (80, 24), "") == before
+  expect screens.all(screen => screen == too_small)
+}
+
+test "the help waits until the window fits" {
+  var app = App { ..App.new(:village, 1), dialog: :help }, session = ui.Session.new((70, 20))
+  expect trimmed(render(edit session, edit app)) == too_small
+  expect trimmed(resize_and_type(edit session, edit app, (70, 20), " ")) == too_small
+  expect resize_and_type(edit session, edit app, (80, 24), "").contains("Press any key.")
+}
+
+test "in a window that's too small, q still asks before work is lost" {
+  var app = App.new(:village, 1), session = ui.Session.new((80, 24))
+  before = resize_and_type(edit session, edit app, (80, 24), "\r\r")
+  expect resize_and_type(edit session, edit app, (60, 20), "q").contains("Your work isn't saved.")
+  expect trimmed(resize_and_type(edit session, edit app, (60, 20), "x")) == too_small
+  expect resize_and_type(edit session, edit app, (80, 24), "") == before
+  _ = resize_and_type(edit session, edit app, (60, 20), "q")
+  expect not session.has_quit()
+  _ = resize_and_type(edit session, edit app, (60, 20), "y")
+  expect session.has_quit()
 }
 
 test "sketches are sorted in the gallery, where the plan can't be changed unseen" {
