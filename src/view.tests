@@ -331,3 +331,47 @@ test "no keys lose a sketch or share a lot, and undo leads back to the start" (c
   expect app.game.puzzle.shoebox.sketches == dealt.shoebox.sketches
   expect app.game.puzzle.plan.placements == [hotel]
 }
+
+// Ctrl-Q, Ctrl-Y, Ctrl-Z and Shift-Tab.
+const modified_keys = ["\x11", "\x19", "\x1a", "\x1b[Z"]
+
+fn chosen_keys(choices: [u8]) -> List<Str> {
+  keys = all_keys[..] + modified_keys + ["n", "1", "y", "q", "Q", "\x7f"]
+  choices.first_items(30).map(choice => keys[choice % keys.size])
+}
+
+test "a window that's too small keeps any game as it was left, and only offers to quit" (
+  seen: List<u8>,
+  unseen: List<u8>,
+  is_narrow: Bool,
+) {
+  set_time_limit(120s)
+  size = if is_narrow { (79, 40) } else { (120, 23) }
+  var app = lane_app([hotel]), session = ui.Session.new((80, 24))
+  for key in chosen_keys(seen) {
+    _ = resize_and_type(edit session, edit app, (80, 24), key)
+    if app.has_quit { return }
+  }
+
+  var as_left = copy app
+  for key in chosen_keys(unseen) {
+    screen = resize_and_type(edit session, edit app, size, key)
+    if as_left.dialog is some(:quit) {
+      (as_left.dialog, as_left.has_quit) = (none, key == "y")
+    } else if key == "q" and as_left.has_unfinished_work() {
+      as_left.dialog = :quit
+    } else if key == "q" {
+      (as_left.dialog, as_left.has_quit) = (none, true)
+    }
+
+    expect app == as_left and session.has_quit() == as_left.has_quit
+    if app.has_quit { return }
+    if app.dialog is some(:quit) {
+      expect screen.contains("Your work isn't saved.")
+    } else {
+      expect trimmed(screen) == too_small
+    }
+  }
+
+  expect resize_and_type(edit session, edit app, (80, 24), "") == type_keys(edit as_left, "")
+}
