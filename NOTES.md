@@ -1,9 +1,7 @@
 # Notes
 
 ## Open questions about the spec
-- **Should keys work while the window is too small?** They do, so `x` takes a building off the plan
-  behind "Enlarge the window", and at the start the help covers that message. The alternative is to
-  ignore every key but `q` until the window fits.
+None.
 
 ## Rules that must always hold
 1. If my answer reproduces every sketch exactly, it's accepted, whatever history the box was made
@@ -18,6 +16,7 @@
 8. A move that's refused changes nothing, and no move leaves the box's years or pieces.
 9. A level and a number always deal the same box.
 10. If every year shows ✓, the box is solved, or putting down the piece in hand solves it.
+11. No key changes my game while the window is too small to show it.
 
 ## Other rules
 - The dated view is the oldest, of 1900.
@@ -42,3 +41,9 @@
 - Solving a box plays its century through once. The answer can still be changed afterward.
 - Nothing is saved. Quitting with `q` asks first if an unsolved box has moves. Ctrl-C doesn't ask, and
   exits with 130.
+- A window under 80 columns or 24 rows shows three lines that say so, with no help or new-box choice
+  over them. Every key but `q` and Ctrl-C is ignored, even Ctrl-Z, and isn't kept for later.
+- There `q` closes the help or the new-box choice, and then quits or asks. The question shows at any
+  size, even if it was opened before the window shrank. `y` quits, and any other key closes it.
+- Once the window fits, all is as it was left, with any piece in hand, hint or open dialog. Only the
+  replay of a solved box runs on meanwhile.

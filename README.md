@@ -19,7 +19,8 @@ Sketch D, as 1950?         Your skyline ✓ matches     Your plan for 1950
 ```
 
 ## Running it
-It needs a terminal of at least 80 by 24, and is easiest to read with 256 colors.
+It needs a terminal of at least 80 by 24, and is easiest to read with 256 colors. In a smaller window
+the game waits, and you can only quit.
 
     stet build
     tmp/main            # the help, and then a random village
@@ -68,6 +69,9 @@ The proofs are about calls that return. They don't rule out a panic, and they st
   and then it changes nothing in the game. Undo restores the answer as it was before the last change,
   if there was one. A key that changes the plan never leaves you among the side-by-side sketches,
   where you couldn't see that.
+- **A small window.** No key that's pressed at "Enlarge the window." changes your answer, the year, the
+  selection, a piece in hand or a hint, and there `q` never quits an unsolved box with moves unless
+  you then answer `y`. Which sizes get that message, and that an open dialog waits, are only tested.
 
 ## What's only tested
 - The words. Tests find every right answer to some dealt boxes by trial, read the hints, the captions

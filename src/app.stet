@@ -1,10 +1,10 @@
 // The state of the interface, and what each key does to it.
-import extra/tui { Key }
+import extra/tui { Key, Mods }
 import ./deal { BoxNumber, Level }
 import ./game { Game, Refusal }
 import ./hints { Hint, is_in_play }
 
-// A notice lasts until the next key.
+// A notice lasts until the next key that's pressed with the game in sight.
 pub type Notice = refused(Refusal) | hint(Hint) | solved
 
 // The desk has one sketch and the player's answer. The gallery has all of the sketches.
@@ -57,6 +57,26 @@ pub fn App.press(edit self, key: Key) {
   }
 }
 
+// While the window is too small to show the game, all that a player can do is quit.
+pub fn App.press_while_too_small(edit self, key: Key, mods: Mods) {
+  claim self == App { ..old self, dialog: @dialog, has_quit: @has_quit }
+
+  // Work is only lost by answering y to the question.
+  claim if @has_quit and not old @has_quit and @has_unfinished_work() {
+    old @dialog is some(:quit) and key is :char('y') and mods is :plain
+  }
+
+  match (@dialog, key, mods) {
+    (some(:quit), _, :plain) => @press_in_dialog(:quit, key)
+    (some(:quit), _, _) => @dialog = none
+    (_, :char('q'), :plain) => {
+      @dialog = none
+      @ask_or_quit()
+    }
+    else => {}
+  }
+}
+
 // Once a box is solved, its century plays through once, unless a key stops it.
 pub fn App.is_replaying(self) -> Bool {
   @notice is some(:solved) and @game.era < @game.puzzle.shoebox.last_era()
@@ -67,8 +87,7 @@ pub fn App.advance_replay(edit self) { @game.go_to_era(@game.era + 1) }
 fn App.dispatch(edit self, key: Key) {
   if @dialog is some(dialog) { return @press_in_dialog(dialog, key) }
   match key {
-    :char('q') if @has_unfinished_work() => @dialog = :quit
-    :char('q') => @has_quit = true
+    :char('q') => @ask_or_quit()
     :char('?') => @dialog = :help
     :char('n') => @dialog = :new_box
     _ if @game.held is not none => @press_while_holding(key)
@@ -84,6 +103,10 @@ fn App.dispatch(edit self, key: Key) {
     :tab | :enter | :escape => @screen = :desk
     else => {}
   }
+}
+
+fn App.ask_or_quit(edit self) {
+  if @has_unfinished_work() { @dialog = :quit } else { @has_quit = true }
 }
 
 // Any key that isn't one of its choices closes a dialog.

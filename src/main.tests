@@ -2,6 +2,7 @@
 import sockets { FakeSignals }
 import system { FakeEnv, FakeLog, FakeStdin, FakeStdout }
 import unix { FakeTerminal }
+import extra/tui
 
 with Env = FakeEnv.new(),
   Log = FakeLog.new(),
@@ -9,6 +10,14 @@ with Env = FakeEnv.new(),
   Stdin = FakeStdin { input: [], stays_open: true },
   Stdout, Console = FakeStdout.new(),
   Terminal = FakeTerminal.new()
+
+// What the program showed just before it gave the terminal back.
+fn last_screen() -> Text {
+  output = Stdout.out
+  var pane = tui.Pane.new(80, 24, 0)
+  _ = pane.push(output.cut_bytes("\x1b[?1049l").0)
+  pane.frame(0).text()
+}
 
 test "q quits, and the terminal is put back" {
   // If the q were lost, the program would rightly keep running.
@@ -25,7 +34,7 @@ test "started in a window that's too small, it shows no help, and one q quits" {
   Stdin.after(1s, each("q", " q"))
   Stdin.after(2s, "\x03")  // This ends the test if the q didn't.
   expect main() == 0
-  expect Stdout.out.contains("q quits.") and not Stdout.out.contains("Skylines Out of Order")
+  expect last_screen().contains("q quits.") and not Stdout.out.contains("Skylines")
 }
 
 test "q and y quit a game with moves after its window has shrunk" {
@@ -37,7 +46,7 @@ test "q and y quit a game with moves after its window has shrunk" {
   Stdin.after(3s, "q")
   Stdin.after(4s, "y")
   expect main() == 0
-  expect Stdout.out.contains("q quits.") and Stdout.out.contains("Your work isn't saved.")
+  expect last_screen().contains("q quits.") and Stdout.out.contains("saved.")
 }
 
 test "Ctrl-C isn't a success" {

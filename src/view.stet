@@ -15,6 +15,18 @@ const footer_rows = 2
 const replay_beat = 900ms
 
 pub fn show(edit app: App) {
+  ui.with_size((columns, rows) => {
+    if columns < page_columns or rows < min_rows {
+      show_too_small(edit app)
+    } else {
+      show_game(edit app)
+    }
+  })
+
+  if app.is_replaying() and ui.every("replay", replay_beat) { app.advance_replay() }
+}
+
+fn show_game(edit app: App) {
   ui.intercept_keys(event => {
     :key(key, :plain) = event else return false
     app.press(key)
@@ -22,18 +34,32 @@ pub fn show(edit app: App) {
     true
   })
 
-  if app.is_replaying() and ui.every("replay", replay_beat) { app.advance_replay() }
-
   ui.canvas((edit frame) => {
-    if frame.columns < page_columns or frame.rows < min_rows {
-      frame.put(0, 0, "Needs {page_columns} by {min_rows}.", strong)
-      frame.put(0, 1, "Enlarge the window.", plain)
-    } else {
-      frame.put_frame((frame.columns - page_columns) / 2, 0, page(app, frame.rows))
-    }
+    frame.put_frame((frame.columns - page_columns) / 2, 0, page(app, frame.rows))
   })
 
   dialogs.show(app)
+}
+
+fn show_too_small(edit app: App) {
+  // No key changes a game that can't be seen.
+  claim app == App { ..old app, dialog: app.dialog, has_quit: app.has_quit }
+
+  ui.intercept_keys(event => {
+    :key(key, mods) = event else return false
+    if event is :key(:char('c'), :ctrl) { return false }  // The event loop ends on this.
+    app.press_while_too_small(key, mods)
+    if app.has_quit { ui.quit() }
+    true
+  })
+
+  ui.canvas((edit frame) => {
+    frame.put(0, 0, "Needs {page_columns} by {min_rows}.", strong)
+    frame.put(0, 1, "Enlarge the window.", plain)
+    frame.put(0, 2, "q quits.", plain)
+  })
+
+  if app.dialog is some(:quit) { dialogs.show(app) }
 }
 
 fn page(app: App, rows: Size) -> Frame {

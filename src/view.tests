@@ -228,6 +228,25 @@ test "in a window that's too small, q still asks before work is lost" {
   expect session.has_quit()
 }
 
+test "q closes the help or the choice of a box, and a hint outlasts the question" {
+  var app = App.new(:village, 1)
+  hinted = type_keys(edit app, "\r\rh")
+  _ = type_keys(edit app, "qx", (60, 20))
+  expect app.notice is some(:hint(_)) and type_keys(edit app, "") == hinted
+
+  _ = type_keys(edit app, each("?", "n"))
+  expect type_keys(edit app, "q", (60, 20)).contains("Your work isn't saved.")
+  _ = type_keys(edit app, "1", (60, 20))
+  expect app.dialog is none and app.game.has_moves()
+}
+
+test "a window of any size can be quit" {
+  var app = App.new(:village, 1)
+  _ = type_keys(edit app, "\r\r")
+  _ = type_keys(edit app, "xqy", (each(0, 1, 10, 79), each(0, 1, 3, 200)))
+  expect app.has_quit and app.game.puzzle.plan.find(:bank) is not none
+}
+
 test "sketches are sorted in the gallery, where the plan can't be changed unseen" {
   var app = lane_app([inn])
   screen = type_keys(edit app, "\tx {right}{right},")
@@ -347,13 +366,16 @@ test "a window that's too small keeps any game as it was left, and only offers t
 ) {
   set_time_limit(120s)
   size = if is_narrow { (79, 40) } else { (120, 23) }
-  var app = lane_app([hotel]), session = ui.Session.new((80, 24))
+  var app = lane_app([hotel])
+
+  // Each of these has a session of its own, since one that Ctrl-Z suspends can't be resumed.
   for key in chosen_keys(seen) {
-    _ = resize_and_type(edit session, edit app, (80, 24), key)
+    _ = type_keys(edit app, key)
     if app.has_quit { return }
   }
 
-  var as_left = copy app
+  var as_left = copy app, session = ui.Session.new((80, 24))
+  _ = render(edit session, edit app)
   for key in chosen_keys(unseen) {
     screen = resize_and_type(edit session, edit app, size, key)
     if as_left.dialog is some(:quit) {
