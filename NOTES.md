@@ -17,6 +17,10 @@ None.
 9. A level and a number always deal the same box.
 10. If every year shows ✓, the box is solved, or putting down the piece in hand solves it.
 11. No key changes my game while the window is too small to show it.
+12. The record is exact about every right answer, and its questions, truths and possible streets
+    don't depend on which one is mine.
+13. A swap always leaves the box solved.
+14. Each question is scored once.
 
 ## Other rules
 - The dated view is the oldest, of 1900.
@@ -39,8 +43,20 @@ None.
 - A box is never dealt in the right order.
 - A hint is about the order until that's right, and only says what the sketches show. Hints are free.
 - Solving a box plays its century through once. The answer can still be changed afterward.
-- Nothing is saved. Quitting with `q` asks first if an unsolved box has moves. Ctrl-C doesn't ask, and
-  exits with 130.
+- Only a solved box has a record. `r` is refused before that, and does nothing with a piece in hand.
+- The record is the desk with another timeline, so the plan above it is still my own answer. Leaving
+  it always leads to the desk, even if it was opened from the gallery.
+- An undo in the record turns to the year and the building of the move that it takes back, as on the
+  desk. The record stays open if the box is still solved, whether or not that move was a swap.
+- Each "may be hidden" is a question. It takes one reply, which no undo takes back, and which lasts
+  until a new box is opened. The year's caption stays "may be hidden", whatever the truth is.
+- A swap changes the fewest buildings that it can, then moves the fewest to another street, and then
+  adds or drops the fewest years in all. Those are the years of the sketches, so each counts as one.
+  The number that it reports includes the selected building. It's one move, and starts no replay.
+- If a box's number is too long to fit beside the record's score, the title leaves out the game's name.
+- Nothing is saved. Work is unfinished if an unsolved box has moves, or if the record has some replies
+  and some questions left, even while it's closed. Then `q` asks first, and `n` warns. Ctrl-C doesn't
+  ask, and exits with 130.
 - A window under 80 columns or 24 rows shows three lines that say so, with no help or new-box choice
   over them. Every key but `q` and Ctrl-C is ignored, even Ctrl-Z, and isn't kept for later.
 - There `q` closes the help or the new-box choice, and then quits or asks. The question shows at any
