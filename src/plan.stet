@@ -76,6 +76,19 @@ pub fn Plan.new() -> Plan {
   Plan {}
 }
 
+pub fn Plan.of(take placements: List<Placement>) -> Plan {
+  require every later in 0..placements.size {
+    every earlier in 0..later {
+      placements[earlier].building != placements[later].building
+        and not placements[earlier].clashes_with(placements[later])
+    }
+  }
+
+  claim result.placements == old placements
+
+  Plan { placements }
+}
+
 pub fn Plan.find(self, building: Building) -> Placement? {
   claim if result is some(found) { found.building == building and @placements.has(found) }
   claim every placement in @placements { placement.building != building or result == placement }
