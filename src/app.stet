@@ -7,8 +7,9 @@ import ./hints { Hint, is_in_play }
 // A notice lasts until the next key that's pressed with the game in sight.
 pub type Notice = refused(Refusal) | hint(Hint) | solved
 
-// The desk has one sketch and the player's answer. The gallery has all of the sketches.
-pub type Screen = desk | gallery
+// The desk has one sketch and the player's answer. The gallery has all of the sketches. The record
+// is the desk, with a timeline of what the sketches prove.
+pub type Screen = desk | gallery | record
 
 pub type Dialog = help | new_box | quit
 
@@ -44,13 +45,18 @@ pub fn App.press(edit self, key: Key) {
     hint.is_true(@game.puzzle)
   }
 
-  // The gallery doesn't show the plan, so a key that changes it ends on the desk.
-  claim @game.puzzle.plan == old @game.puzzle.plan or @screen is :desk
+  // The gallery doesn't show the plan, so a key that changes it ends on the desk, unless it was
+  // pressed in the record.
+  claim @game.puzzle.plan == old @game.puzzle.plan
+    or @screen is :desk
+    or (@screen is :record and old @screen is :record)
+  claim if @screen is :record { @game.puzzle.is_solved() }
 
   (was_solved, plan_before) = (@game.puzzle.is_solved(), @game.puzzle.plan)
   @notice = none
   @dispatch(key) catch reason { @notice = :refused(reason) }
-  if @game.puzzle.plan != plan_before { @screen = :desk }
+  if @screen is :gallery and @game.puzzle.plan != plan_before { @screen = :desk }
+  if @screen is :record and not @game.puzzle.is_solved() { @screen = :desk }
   if @game.puzzle.is_solved() and not was_solved {
     (@notice, @screen) = (:solved, :desk)
     @game.go_to_era(0)
@@ -95,10 +101,12 @@ fn App.dispatch(edit self, key: Key) {
     :right => @game.go_to_era(@game.era + 1)
     :up => @game.select(@game.selected - 1)
     :down => @game.select(@game.selected + 1)
+    :char('u') => @game.undo()
+    _ if @screen is :record => @press_in_record(key)
     :char('<' | ',') => @game.move_sketch(-1)
     :char('>' | '.') => @game.move_sketch(1)
-    :char('u') => @game.undo()
     :char('h') => @give_hint()
+    :char('r') => @open_record()
     _ if @screen is :desk => @press_on_desk(key)
     :tab | :enter | :escape => @screen = :desk
     else => {}
@@ -141,6 +149,18 @@ fn App.press_on_desk(edit self, key: Key) {
     :char(' ') => @game.toggle_era()
     :char('x') | :delete | :backspace => @game.remove()
     :tab => @screen = :gallery
+    else => {}
+  }
+}
+
+fn App.open_record(edit self) {
+  if not @game.puzzle.is_solved() { fail Refusal.not_solved }
+  @screen = :record
+}
+
+fn App.press_in_record(edit self, key: Key) {
+  match key {
+    :char('r') | :tab | :escape => @screen = :desk
     else => {}
   }
 }

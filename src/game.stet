@@ -13,6 +13,7 @@ pub type Refusal =
   | span_would_break(Building)
   | dated_sketch_stays
   | nothing_to_undo
+  | not_solved
 
 data Snapshot { puzzle: Puzzle, era: Era, selected: Size }
 

@@ -7,6 +7,8 @@ import ./game { Game }
 import ./panels { bad, centered, faint, good, plain, strong, wash }
 import ./plan { Era, Placement, Plan }
 import ./puzzle { is_right_answer }
+import ./record
+import ./rivals { Rivals }
 import ./shoebox { Sketch }
 import ./skyline { Picture }
 
@@ -40,19 +42,32 @@ pub proof fn hidden_is_never_called_absent(
   evidence.findings_are_true(sketches, order, answer, building, era)
 }
 
+// What the timeline says of one building.
+data Row { place: Text, years: List<Run> }
+
 pub fn draw(game: Game, columns: Size, rows: Size) -> Frame {
-  var frame = Frame.new((columns, rows))
   skylines =
     List.filled_by(game.puzzle.shoebox.sketches.size, era => { skyline.draw(game.preview(), era) })
 
+  lay_out(game, columns, rows, building => answer_row(game, building, skylines))
+}
+
+pub fn draw_record(game: Game, columns: Size, rows: Size) -> Frame {
+  others = Rivals.new(game.puzzle)
+  lay_out(game, columns, rows, building => record_row(game, building, others))
+}
+
+fn lay_out(game: Game, columns: Size, rows: Size, row_for: fn(Building) -> Row) -> Frame {
+  var frame = Frame.new((columns, rows))
   draw_header(edit frame, game)
 
   // If the buildings don't all fit, the selected one is kept near the middle.
   count = game.puzzle.pieces.size
   shown = min(count, rows - header_rows)
   first = (game.selected - shown / 2).clamp(0, count - shown)
-  for row in 0..shown {
-    draw_row(edit frame, header_rows + row, game, first + row, skylines)
+  for line in 0..shown {
+    position = first + line
+    draw_row(edit frame, header_rows + line, game, position, row_for(game.puzzle.pieces[position]))
   }
 
   if first > 0 { frame.put(0, header_rows, "↑", faint) }
@@ -126,31 +141,55 @@ fn address(piece: Placement) -> Text {
   "{panels.street_name(piece.street)} {piece.lot + 1}{last_lot}"
 }
 
-fn draw_row(edit frame: Frame, row: Int, game: Game, position: Size, skylines: [Picture]) {
-  building = game.puzzle.pieces[position]
+// `skylines` has the picture that the player's answer gives for each year.
+fn answer_row(game: Game, building: Building, skylines: [Picture]) -> Row {
   piece = game.preview().first_where(placement => placement.building == building)
+  Row {
+    place: piece.map(placed => address(placed)) else "",
+    years: List.filled_by(skylines.size, era => {
+      if piece is some(placed) and placed.stands_in(era) {
+        bar = if skyline.shows(skylines[era], building) { "▆" } else { "░" }
+        Run { text: bar.repeat(era_columns), style: ink_of(building) }
+      } else {
+        Run { text: "·", style: faint }
+      }
+    }),
+  }
+}
+
+fn record_row(game: Game, building: Building, others: Rivals) -> Row {
+  piece = game.puzzle.plan.find(building) else panic("a right answer has every piece")
+  doubt = if record.possible_streets(others, building).size > 1 { "~" } else { "" }
+  Row {
+    place: "{address(piece)}{doubt}",
+    years: evidence.findings(game.puzzle.shoebox.sketches, building).map(finding => match finding {
+      :seen => Run { text: "▆▆▆", style: ink_of(building) }
+      :absent => Run { text: "·", style: faint }
+      :unknown => Run { text: "?", style: strong }
+    }),
+  }
+}
+
+fn ink_of(building: Building) -> Style { Style { color: wash(building).background } }
+
+fn draw_row(edit frame: Frame, line: Int, game: Game, position: Size, row: Row) {
+  building = game.puzzle.pieces[position]
   is_selected = position == game.selected
-  if is_selected { frame.put(0, row, "►", strong) }
+  if is_selected { frame.put(0, line, "►", strong) }
   frame.put(
     name_column,
-    row,
+    line,
     building.title.pad_end(place_column - name_column - 1),
     wash(building),
   )
-  frame.put(place_column, row, piece.map(placed => address(placed)) else "", plain)
+  frame.put(place_column, line, row.place, plain)
 
-  for era, drawn in skylines {
+  for era, year in row.years {
     column = timeline_column + era * era_columns
-    if piece is some(placed) and placed.stands_in(era) {
-      bar = if skyline.shows(drawn, building) { "▆" } else { "░" }
-      frame.put(column, row, bar.repeat(era_columns), Style { color: wash(building).background })
-    } else {
-      frame.put(column, row, centered("·", era_columns), faint)
-    }
-
+    frame.put(column, line, centered(year.text, era_columns), year.style)
     if is_selected and era == game.era {
-      frame.put(column, row, "[", strong)
-      frame.put(column + era_columns - 1, row, "]", strong)
+      frame.put(column, line, "[", strong)
+      frame.put(column + era_columns - 1, line, "]", strong)
     }
   }
 }

@@ -1,8 +1,14 @@
 // The record: what all of a solved box's right answers agree on, and what they leave open.
 import ./buildings { Building }
+import ./evidence
 import ./plan { Era, Street, street_count }
 import ./puzzle { Puzzle }
 import ./rivals { Rivals }
+
+// Each year in which a building may be hidden is a question.
+pub fn is_question(puzzle: Puzzle, building: Building, era: Era) -> Bool {
+  evidence.findings(puzzle.shoebox.sketches, building)[era] is :unknown
+}
 
 // What the right answers say of a building in one year.
 pub type Truth = stood | absent | unsettled

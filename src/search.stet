@@ -43,8 +43,8 @@ fn nearest_of_each(rows: [List<Candidate>]) -> List<Candidate>? {
 pub fn nearest(rows: [List<Candidate>], limit: Distance? = none) -> List<Candidate>? {
   ideal = try nearest_of_each(rows)
   if limit is some(least) and total(ideal) >= least { return none }
-  disputed = ideal.first_where(each => ideal.any(other => not each.goes_with(other)))
-    else return ideal
+  disputed =
+    ideal.first_where(each => ideal.any(other => not each.goes_with(other))) else return ideal
 
   keeping = nearest(rows.map(row => row.filter(each => each.goes_with(disputed))), limit)
   to_beat = keeping.map(pick => total(pick)) else limit

@@ -66,7 +66,7 @@ fn page(app: App, rows: Size) -> Frame {
   var frame = Frame.new((page_columns, rows))
   draw_header(edit frame, app)
   match app.screen {
-    :desk => draw_desk(edit frame, app.game)
+    :desk | :record => draw_desk(edit frame, app)
     :gallery => frame.put_frame(0, 1, gallery.draw(app.game, page_columns, rows - 1 - footer_rows))
   }
 
@@ -86,21 +86,30 @@ fn draw_header(edit frame: Frame, app: App) {
   frame.put(0, 0, "{title.pad_end(page_columns - 1 - score.size)}{score}", style)
 }
 
-fn draw_desk(edit frame: Frame, current: game.Game) {
+fn draw_desk(edit frame: Frame, app: App) {
+  current = app.game
   title = panels.sketch_title(current, current.era)
   frame.put_frame(0, 1, panels.picture_panel(title, strong, current.sketch().picture))
   frame.put_frame(panel_stride, 1, panels.answer_panel(current))
   frame.put_frame(2 * panel_stride, 1, panels.plan_panel(current))
 
   top = 1 + panels.panel_rows
-  frame.put_frame(0, top, ledger.draw(current, page_columns, frame.rows - top - footer_rows))
+  rows = frame.rows - top - footer_rows
+  timeline = if app.screen is :record {
+    ledger.draw_record(current, page_columns, rows)
+  } else {
+    ledger.draw(current, page_columns, rows)
+  }
+
+  frame.put_frame(0, top, timeline)
 }
 
 fn status_line(app: App) -> (Text, Style) {
   match app.notice {
     some(:refused(reason)) => return (words.refusal(app.game, reason), bad)
     some(:hint(hint)) => return (words.hint(app.game, hint), Style { color: :cyan, bold: true })
-    some(:solved) => return ("Your answer reproduces every sketch. Press n for a new box.", good)
+    some(:solved) =>
+      return ("Your answer reproduces every sketch. r opens the record, n a new box.", good)
     none => {}
   }
 
@@ -116,6 +125,7 @@ fn status_line(app: App) -> (Text, Style) {
   match app.screen {
     :desk => (words.life_story(app.game), plain)
     :gallery => ("Put the sketches in an order in which no building has to go up twice.", plain)
+    :record => (words.entry(app.game), plain)
   }
 }
 
@@ -142,11 +152,21 @@ const gallery_keys = [
   ("q", "quit"),
 ]
 
+const record_keys = [
+  ("←→↑↓", "move"),
+  ("u", "undo"),
+  ("r", "desk"),
+  ("n", "new"),
+  ("?", "help"),
+  ("q", "quit"),
+]
+
 fn key_line(app: App) -> List<Run> {
   if app.game.held is not none { return key_runs(holding_keys) }
   match app.screen {
     :desk => key_runs(desk_keys)
     :gallery => key_runs(gallery_keys)
+    :record => key_runs(record_keys)
   }
 }
 

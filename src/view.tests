@@ -3,13 +3,7 @@ import ./lane { Retouch, answered, hotel, inn, kiln, silo }
 import ./plan { Placement }
 import ./shoebox
 import ./skyline
-import ./typing { render, resize_and_type, type_keys }
-
-const up = "\x1b[A"
-const down = "\x1b[B"
-const right = "\x1b[C"
-const left = "\x1b[D"
-const escape = "\x1b"
+import ./typing { down, escape, left, render, resize_and_type, right, type_keys, up }
 
 fn lane_app(placements: [Placement]) -> App {
   App { level: :village, number: 1, game: game.Game.new(answered(placements)) }

@@ -2,6 +2,9 @@
 import ./evidence { Finding }
 import ./game { Game, Refusal }
 import ./hints { Hint }
+import ./panels { street_name }
+import ./record
+import ./rivals { Rivals }
 
 pub fn refusal(game: Game, reason: Refusal) -> Text {
   match reason {
@@ -11,6 +14,7 @@ pub fn refusal(game: Game, reason: Refusal) -> Text {
     }
     :dated_sketch_stays => "Sketch A is dated {game.year(0)}, so it stays first."
     :nothing_to_undo => "There's nothing to undo."
+    :not_solved => "Solve the box first."
   }
 }
 
@@ -38,6 +42,22 @@ pub fn life_story(game: Game) -> Text {
 
 fn doubt(finding: Finding) -> Str {
   if finding is :unknown { " (or hidden?)" } else { "" }
+}
+
+// What the record says of the selected building in the current year.
+pub fn entry(game: Game) -> Text {
+  building = game.building()
+  if record.is_question(game.puzzle, building, game.era) {
+    return "Did the {building.title} stand in {game.year(game.era)}? s stood, a absent, c can't tell."
+  }
+
+  streets = record.possible_streets(Rivals.new(game.puzzle), building)
+  "The {building.title} stood on the {one_of(streets.map(street => street_name(street)))} street."
+}
+
+fn one_of(names: [Str]) -> Text {
+  last = names.size - 1
+  if last == 0 { Text(names[0]) } else { "{names[..last].join(", ")} or {names[last]}" }
 }
 
 pub fn hint(game: Game, found: Hint) -> Text {

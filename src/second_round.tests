@@ -1,0 +1,142 @@
+// Plays the record from the keyboard, and reads it off the screen.
+import ./app { App }
+import ./buildings { Building }
+import ./deal { BoxNumber, Level }
+import ./plan { Placement }
+import ./typing { down, escape, left, right, type_keys, up }
+
+const status_row = 22
+
+// Returns the screen after the arrows have been pressed to reach this building and year.
+fn go_to(edit app: App, building: Building, year: Int) -> Text {
+  var keys = ""
+  position = app.game.puzzle.pieces.find(building) else panic("it isn't one of the pieces")
+  keys.add(down.repeat((position - app.game.selected).floor_mod(app.game.puzzle.pieces.size)))
+  keys.add(left.repeat(app.game.era))
+  for era in 0..app.game.puzzle.shoebox.sketches.size {
+    if app.game.year(era) < year { keys.add(right) }
+  }
+
+  type_keys(edit app, keys)
+}
+
+fn press_at(edit app: App, building: Building, year: Int, keys: Str) -> Text {
+  _ = go_to(edit app, building, year)
+  type_keys(edit app, keys)
+}
+
+// Deals a box, puts its sketches in the order of these letters, and places these pieces.
+fn played(level: Level, number: BoxNumber, letters: Str, answer: [Placement]) -> App {
+  var app = App.new(level, number)
+  for era, letter in letters.char_list() {
+    at = app.game.puzzle.shoebox.sketches.find_where(sketch => sketch.letter == letter)
+      else panic("no sketch has that letter")
+    _ = press_at(edit app, app.game.building(), app.game.year(at), "<".repeat(at - era))
+  }
+
+  for piece in answer {
+    place = "\r{up.repeat(piece.street)}{right.repeat(piece.lot)}\r"
+    span = if piece.last > piece.first { "{right.repeat(piece.last - piece.first)} " } else { "" }
+    _ = press_at(edit app, piece.building, app.game.year(piece.first), "{place}{span}")
+  }
+
+  expect app.game.puzzle.is_solved()
+  app
+}
+
+const bank = Placement { building: :bank, street: 1, lot: 1, first: 0, last: 3 }
+const flats = Placement { building: :flats, street: 1, lot: 0, first: 0, last: 3 }
+const shed = Placement { building: :shed, street: 1, lot: 3, first: 3, last: 3 }
+const theater = Placement { building: :theater, street: 0, lot: 2, first: 0, last: 2 }
+const works = Placement { building: :works, street: 0, lot: 0, first: 2, last: 3 }
+
+fn solved_village_1() -> App {
+  played(:village, 1, "ACBD", [bank, flats, shed, theater, works])
+}
+
+fn record_of_village_1() -> App {
+  var app = solved_village_1()
+  _ = type_keys(edit app, "r")
+  app
+}
+
+fn status(screen: Str) -> Text { screen.lines()[status_row].trim_end() }
+
+// The timeline's rows, without the portrait beside them.
+fn timeline(screen: Str) -> List<Text> {
+  screen.lines()[13..status_row]
+    .map(line => Text(line.char_list().first_items(62).map(char => "{char}").join("").trim_end()))
+    .filter(line => not line.is_empty())
+}
+
+test "the record is refused until the box is solved" {
+  var app = App.new(:village, 1)
+  before = type_keys(edit app, each("", "\t"))
+  expect status(type_keys(edit app, "r")) == "Solve the box first."
+  expect type_keys(edit app, "z") == before
+}
+
+test "with a piece in hand, r does nothing" {
+  var app = if each(true, false) { solved_village_1() } else { App.new(:village, 1) }
+  holding = type_keys(edit app, "\r")
+  expect type_keys(edit app, "r") == holding
+}
+
+test "solving a box offers its record, which has a question for each year that may be hidden" {
+  var app = solved_village_1()
+  expect status(type_keys(edit app, ""))
+    == "Your answer reproduces every sketch. r opens the record, n a new box."
+  _ = type_keys(edit app, each("r", "\tr"))
+  screen = go_to(edit app, :bank, 1966)
+  expect timeline(screen) == [
+    `► Bank     middle 2-3~ ▆▆▆  ▆▆▆ [ ? ] ▆▆▆`,
+    `  Flats    middle 1~   ▆▆▆  ▆▆▆  ▆▆▆  ▆▆▆`,
+    `  Shed     middle 4~    ?    ?    ?   ▆▆▆`,
+    `  Theater  front 3-4~  ▆▆▆  ▆▆▆  ▆▆▆   ·`,
+    `  Works    front 1-2~   ·    ·   ▆▆▆  ▆▆▆`,
+  ]
+  expect status(screen) == "Did the Bank stand in 1966? s stood, a absent, c can't tell."
+  expect screen.contains("Your plan for 1966") and screen.contains("may be hidden")
+}
+
+test "a year that isn't a question gives the possible streets" {
+  var app = record_of_village_1()
+  expect status(go_to(edit app, :bank, 1900)) == "The Bank stood on the middle or back street."
+  expect status(go_to(edit app, :shed, 2000))
+    == "The Shed stood on the front, middle or back street."
+  expect status(go_to(edit app, :works, 1900)) == "The Works stood on the front or middle street."
+}
+
+test "the desk's other keys do nothing in the record, and q quits at once" {
+  var app = record_of_village_1()
+  _ = go_to(edit app, :bank, each(1900, 1933))
+  before = copy app
+  for key in ["x", ">", "<", ",", ".", "h", "s", "a", "c", "\x7f", "\x1b[3~"] {
+    _ = type_keys(edit app, key)
+    expect app == before
+  }
+
+  _ = type_keys(edit app, "q")
+  expect app.has_quit
+}
+
+test "r, Tab and Esc lead to the desk, wherever the record was opened from" {
+  var app = solved_village_1()
+  desk = go_to(edit app, :shed, 1933)
+  expect type_keys(edit app, each("r", "\tr")) != desk
+  expect type_keys(edit app, each("r", "\t", escape)) == desk
+}
+
+test "a dialog closes back to the record" {
+  var app = record_of_village_1()
+  before = type_keys(edit app, "")
+  expect type_keys(edit app, each("?", "n")) != before
+  expect type_keys(edit app, escape) == before
+}
+
+test "undo only leaves the record once the box is unsolved" {
+  var app = solved_village_1()
+  _ = press_at(edit app, :shed, 2000, "\r{up}\rr")
+  expect type_keys(edit app, "u").contains("Shed     middle 4~") and not app.is_replaying()
+  expect type_keys(edit app, "u").contains("3 of 4 match") and app.screen is :desk
+}
