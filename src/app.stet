@@ -3,6 +3,7 @@ import extra/tui { Key, Mods }
 import ./deal { BoxNumber, Level }
 import ./game { Game, Refusal }
 import ./hints { Hint, is_in_play }
+import ./record { Record, Truth }
 
 // A notice lasts until the next key that's pressed with the game in sight.
 pub type Notice = refused(Refusal) | hint(Hint) | solved
@@ -17,6 +18,7 @@ pub data App {
   level: Level,
   number: BoxNumber,
   game: Game,
+  record: Record = Record.new(),
   screen: Screen = :desk,
   dialog: Dialog? = none,
   notice: Notice? = none,
@@ -35,7 +37,9 @@ pub fn App.new(level: Level, number: BoxNumber) -> App {
 // A random box has a short number, so that it's easy to note down.
 pub fn random_box() -> BoxNumber { 1 + Random.below(9999) }
 
-pub fn App.has_unfinished_work(self) -> Bool { @game.has_moves() and not @game.puzzle.is_solved() }
+pub fn App.has_unfinished_work(self) -> Bool {
+  (@game.has_moves() and not @game.puzzle.is_solved()) or @record.is_unfinished(@game.puzzle)
+}
 
 pub fn App.press(edit self, key: Key) {
   claim if @notice is some(:refused(_)) { @game == old @game }
@@ -160,9 +164,16 @@ fn App.open_record(edit self) {
 
 fn App.press_in_record(edit self, key: Key) {
   match key {
+    :char('s') => @reply(:stood)
+    :char('a') => @reply(:absent)
+    :char('c') => @reply(:unsettled)
     :char('r') | :tab | :escape => @screen = :desk
     else => {}
   }
+}
+
+fn App.reply(edit self, said: Truth) {
+  @record.reply(@game.puzzle, @game.building(), @game.era, said)
 }
 
 // Turns to the sketch and the building that the hint is about.

@@ -7,7 +7,7 @@ import ./game { Game }
 import ./panels { bad, centered, faint, good, plain, strong, wash }
 import ./plan { Era, Placement, Plan }
 import ./puzzle { is_right_answer }
-import ./record
+import ./record { Record, Reply }
 import ./rivals { Rivals }
 import ./shoebox { Sketch }
 import ./skyline { Picture }
@@ -52,9 +52,9 @@ pub fn draw(game: Game, columns: Size, rows: Size) -> Frame {
   lay_out(game, columns, rows, building => answer_row(game, building, skylines))
 }
 
-pub fn draw_record(game: Game, columns: Size, rows: Size) -> Frame {
+pub fn draw_record(game: Game, kept: Record, columns: Size, rows: Size) -> Frame {
   others = Rivals.new(game.puzzle)
-  lay_out(game, columns, rows, building => record_row(game, building, others))
+  lay_out(game, columns, rows, building => record_row(game, kept, building, others))
 }
 
 fn lay_out(game: Game, columns: Size, rows: Size, row_for: fn(Building) -> Row) -> Frame {
@@ -157,16 +157,26 @@ fn answer_row(game: Game, building: Building, skylines: [Picture]) -> Row {
   }
 }
 
-fn record_row(game: Game, building: Building, others: Rivals) -> Row {
+fn record_row(game: Game, kept: Record, building: Building, others: Rivals) -> Row {
   piece = game.puzzle.plan.find(building) else panic("a right answer has every piece")
   doubt = if record.possible_streets(others, building).size > 1 { "~" } else { "" }
+  found = evidence.findings(game.puzzle.shoebox.sketches, building)
   Row {
     place: "{address(piece)}{doubt}",
-    years: evidence.findings(game.puzzle.shoebox.sketches, building).map(finding => match finding {
+    years: List.filled_by(found.size, era => match found[era] {
       :seen => Run { text: "▆▆▆", style: ink_of(building) }
       :absent => Run { text: "·", style: faint }
-      :unknown => Run { text: "?", style: strong }
+      :unknown => question_mark(kept.find(building, era))
     }),
+  }
+}
+
+// The leading space keeps the sign in the middle of its column, where the ? was.
+fn question_mark(reply: Reply?) -> Run {
+  match reply {
+    none => Run { text: "?", style: strong }
+    some(given) if given.is_right() => Run { text: " {given.truth.sign}✓", style: good }
+    some(given) => Run { text: " {given.truth.sign}✗", style: bad }
   }
 }
 

@@ -10,8 +10,19 @@ pub fn is_question(puzzle: Puzzle, building: Building, era: Era) -> Bool {
   evidence.findings(puzzle.shoebox.sketches, building)[era] is :unknown
 }
 
+// This doesn't depend on the order of the sketches, so it can be asked while the box is unsolved.
+pub fn question_count(puzzle: Puzzle) -> Int {
+  puzzle.pieces.sum(building => {
+    evidence.findings(puzzle.shoebox.sketches, building).count(finding => finding is :unknown)
+  })
+}
+
 // What the right answers say of a building in one year.
-pub type Truth = stood | absent | unsettled
+pub table Truth | sign: Str {
+  stood         | "░"
+  absent        | "·"
+  unsettled     | "~"
+}
 
 pub fn truth(puzzle: Puzzle, building: Building, era: Era) -> Truth {
   others = Rivals.new(puzzle)
@@ -29,4 +40,33 @@ const all_streets: List<Street> = List.filled_by(street_count, street => street)
 // Returns the streets that right answers have the building on, from the front.
 pub fn possible_streets(others: Rivals, building: Building) -> List<Street> {
   all_streets.filter(street => others.nearest(building, :on(street)) is not none)
+}
+
+pub data Reply { building: Building, era: Era, said: Truth, truth: Truth }
+
+pub fn Reply.is_right(self) -> Bool { @said == @truth }
+
+pub type Record { pub readonly replies: List<Reply> = [] }
+
+pub fn Record.new() -> Record { Record {} }
+
+pub fn Record.find(self, building: Building, era: Era) -> Reply? {
+  @replies.first_where(reply => reply.building == building and reply.era == era)
+}
+
+// Does nothing unless the year is a question that has no reply yet.
+pub fn Record.reply(edit self, puzzle: Puzzle, building: Building, era: Era, said: Truth) {
+  if not is_question(puzzle, building, era) or @find(building, era) is not none { return }
+  @replies.push(Reply { building, era, said, truth: truth(puzzle, building, era) })
+}
+
+pub data Score { right: Int, wrong: Int, left: Int }
+
+pub fn Record.score(self, puzzle: Puzzle) -> Score {
+  right = @replies.count(reply => reply.is_right())
+  Score { right, wrong: @replies.size - right, left: question_count(puzzle) - @replies.size }
+}
+
+pub fn Record.is_unfinished(self, puzzle: Puzzle) -> Bool {
+  not @replies.is_empty() and @score(puzzle).left > 0
 }

@@ -3,6 +3,7 @@ import ./app { App }
 import ./buildings { Building }
 import ./deal { BoxNumber, Level }
 import ./plan { Placement }
+import ./record
 import ./typing { down, escape, left, right, type_keys, up }
 
 const status_row = 22
@@ -62,6 +63,10 @@ fn record_of_village_1() -> App {
 
 fn status(screen: Str) -> Text { screen.lines()[status_row].trim_end() }
 
+fn score(screen: Str) -> Text {
+  (screen.lines()[0].trim_end().split_text("  ").last() else "").trim_start()
+}
+
 // The timeline's rows, without the portrait beside them.
 fn timeline(screen: Str) -> List<Text> {
   screen.lines()[13..status_row]
@@ -96,6 +101,7 @@ test "solving a box offers its record, which has a question for each year that m
     `  Works    front 1-2~   ·    ·   ▆▆▆  ▆▆▆`,
   ]
   expect status(screen) == "Did the Bank stand in 1966? s stood, a absent, c can't tell."
+  expect score(screen) == "0 right, 0 wrong, 4 left"
   expect screen.contains("Your plan for 1966") and screen.contains("may be hidden")
 }
 
@@ -139,4 +145,111 @@ test "undo only leaves the record once the box is unsolved" {
   _ = press_at(edit app, :shed, 2000, "\r{up}\rr")
   expect type_keys(edit app, "u").contains("Shed     middle 4~") and not app.is_replaying()
   expect type_keys(edit app, "u").contains("3 of 4 match") and app.screen is :desk
+}
+
+// The bank in 1966 is answered rightly, and then the shed in 1933 wrongly.
+fn half_answered() -> App {
+  var app = record_of_village_1()
+  _ = press_at(edit app, :bank, 1966, "s")
+  _ = press_at(edit app, :shed, 1933, "a")
+  app
+}
+
+test "a reply shows the true sign and a mark, and can't be changed" {
+  var app = half_answered()
+  screen = type_keys(edit app, "")
+  expect timeline(screen).first_items(3) == [
+    `  Bank     middle 2-3~ ▆▆▆  ▆▆▆   ░✓  ▆▆▆`,
+    `  Flats    middle 1~   ▆▆▆  ▆▆▆  ▆▆▆  ▆▆▆`,
+    `► Shed     middle 4~    ?  [ ~✗]  ?   ▆▆▆`,
+  ]
+  expect status(screen) == "Wrong. Right answers differ on whether the Shed stood in 1933."
+  expect score(screen) == "1 right, 1 wrong, 2 left"
+  expect type_keys(edit app, each("s", "a", "c")) == screen
+  expect status(go_to(edit app, :bank, 1966))
+    == "Right. Every right answer has the Bank standing in 1966."
+}
+
+test "on the desk and in the gallery, s, a and c do nothing" {
+  var app = solved_village_1()
+  _ = press_at(edit app, :bank, 1966, each("", "\t"))
+  before = copy app
+  _ = type_keys(edit app, "sac")
+  expect app == before
+}
+
+test "a record that's begun is unfinished work, on any screen and in any window" {
+  var app = half_answered()
+  _ = type_keys(edit app, each("", "r", "r\t"))
+  expect type_keys(edit app, "n").contains("Your work on this box will be lost.")
+  _ = type_keys(edit app, escape)
+  expect type_keys(edit app, "q", each((80, 24), (60, 20))).contains("Your work isn't saved.")
+  expect not app.has_quit
+}
+
+test "replies outlast another answer" {
+  var app = half_answered()
+  before = timeline(type_keys(edit app, ""))
+  expect status(type_keys(edit app, "rxr")) == "Solve the box first."
+  expect press_at(edit app, :shed, 2000, "\r{right.repeat(3)}\r").contains("Solved!")
+  screen = press_at(edit app, :shed, 1933, "r")
+  expect timeline(screen) == before.map(row => row.replace("middle 4~", "front 4~ "))
+  expect score(screen) == "1 right, 1 wrong, 2 left"
+}
+
+test "replies outlast undoing every move, but not a new box" {
+  var app = half_answered()
+  while app.game.has_moves() { _ = type_keys(edit app, "u") }
+  expect app.record.score(app.game.puzzle) == record.Score { right: 1, wrong: 1, left: 2 }
+  expect type_keys(edit app, "q").contains("Your work isn't saved.")
+  _ = type_keys(edit app, escape)
+  _ = type_keys(edit app, "n1")
+  expect app.record.replies.is_empty() and not app.has_unfinished_work()
+}
+
+test "a new box that's opened from the record starts on the desk" {
+  var app = half_answered()
+  expect score(type_keys(edit app, "n1")) == "0 of 4 match" and app.record.replies.is_empty()
+}
+
+fn record_of_village_3() -> App {
+  var app = played(:village, 3, "ACBD", [
+    Placement { building: :bank, street: 0, lot: 2, first: 3, last: 3 },
+    Placement { building: :mill, street: 1, lot: 2, first: 2, last: 2 },
+    Placement { building: :silo, street: 1, lot: 3, first: 0, last: 3 },
+    Placement { building: :theater, street: 2, lot: 2, first: 0, last: 1 },
+    Placement { building: :works, street: 0, lot: 2, first: 1, last: 2 },
+  ])
+  _ = type_keys(edit app, "r")
+  app
+}
+
+test "a record with every question answered is finished" {
+  var app = record_of_village_3()
+  expect status(go_to(edit app, :silo, 1900)) == "The Silo stood on the middle street."
+  for year in [1900, 1933, 1966] {
+    expect status(press_at(edit app, :bank, year, "a"))
+      == "Right. No right answer has the Bank standing in {year}."
+  }
+
+  _ = press_at(edit app, :silo, 1933, "s")
+  screen = press_at(edit app, :silo, 1966, "s")
+  expect timeline(screen) == [
+    `  Bank     front 3-4    ·✓   ·✓   ·✓  ▆▆▆`,
+    `  Mill     middle 3~    ·    ·   ▆▆▆   ·`,
+    `► Silo     middle 4    ▆▆▆   ░✓ [ ░✓] ▆▆▆`,
+    `  Theater  back 3-4    ▆▆▆  ▆▆▆   ·    ·`,
+    `  Works    front 3-4    ·   ▆▆▆  ▆▆▆   ·`,
+  ]
+  expect score(screen) == "5 right, 0 wrong, 0 left"
+  _ = type_keys(edit app, "q")
+  expect app.has_quit
+}
+
+test "the longest box number fits beside the score" {
+  var app = App { ..half_answered(), level: :capital, number: Int.max_value() }
+  screen = type_keys(edit app, "")
+  expect screen.starts_with(" Capital, box {Int.max_value()} ")
+  expect score(screen) == "1 right, 1 wrong, 2 left"
+  expect type_keys(edit app, "r").starts_with(" Skylines Out of Order · Capital, box ")
 }

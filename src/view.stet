@@ -77,13 +77,24 @@ fn page(app: App, rows: Size) -> Frame {
 }
 
 fn draw_header(edit frame: Frame, app: App) {
-  count = app.game.puzzle.shoebox.sketches.size
-  matching = List.filled_by(count, era => app.game.puzzle.matches(era)).count(is_match => is_match)
-  title = " Skylines Out of Order · {app.level.title}, box {app.number}"
-  is_solved = app.game.puzzle.is_solved()
-  score = "{if is_solved { "Solved! " } else { "" }}{matching} of {count} match "
-  style = Style { reverse: true, color: if is_solved { :green } else { :usual } }
-  frame.put(0, 0, "{title.pad_end(page_columns - 1 - score.size)}{score}", style)
+  score = "{if app.screen is :record { record_score(app) } else { desk_score(app.game) }} "
+  box_name = "{app.level.title}, box {app.number}"
+  full_title = " Skylines Out of Order · {box_name}"
+  room = page_columns - 1 - score.size
+  title = if full_title.char_count() < room { full_title } else { " {box_name}" }
+  style = Style { reverse: true, color: if app.game.puzzle.is_solved() { :green } else { :usual } }
+  frame.put(0, 0, "{title.pad_end(room)}{score}", style)
+}
+
+fn desk_score(current: game.Game) -> Text {
+  count = current.puzzle.shoebox.sketches.size
+  matching = List.filled_by(count, era => current.puzzle.matches(era)).count(is_match => is_match)
+  "{if current.puzzle.is_solved() { "Solved! " } else { "" }}{matching} of {count} match"
+}
+
+fn record_score(app: App) -> Text {
+  score = app.record.score(app.game.puzzle)
+  "{score.right} right, {score.wrong} wrong, {score.left} left"
 }
 
 fn draw_desk(edit frame: Frame, app: App) {
@@ -96,7 +107,7 @@ fn draw_desk(edit frame: Frame, app: App) {
   top = 1 + panels.panel_rows
   rows = frame.rows - top - footer_rows
   timeline = if app.screen is :record {
-    ledger.draw_record(current, page_columns, rows)
+    ledger.draw_record(current, app.record, page_columns, rows)
   } else {
     ledger.draw(current, page_columns, rows)
   }
@@ -125,7 +136,10 @@ fn status_line(app: App) -> (Text, Style) {
   match app.screen {
     :desk => (words.life_story(app.game), plain)
     :gallery => ("Put the sketches in an order in which no building has to go up twice.", plain)
-    :record => (words.entry(app.game), plain)
+    :record => match app.record.find(app.game.building(), app.game.era) {
+      some(reply) => (words.verdict(app.game, reply), if reply.is_right() { good } else { bad })
+      none => (words.entry(app.game), plain)
+    }
   }
 }
 
@@ -154,6 +168,7 @@ const gallery_keys = [
 
 const record_keys = [
   ("←→↑↓", "move"),
+  ("s a c", "reply"),
   ("u", "undo"),
   ("r", "desk"),
   ("n", "new"),

@@ -3,7 +3,7 @@ import ./evidence { Finding }
 import ./game { Game, Refusal }
 import ./hints { Hint }
 import ./panels { street_name }
-import ./record
+import ./record { Reply }
 import ./rivals { Rivals }
 
 pub fn refusal(game: Game, reason: Refusal) -> Text {
@@ -44,7 +44,7 @@ fn doubt(finding: Finding) -> Str {
   if finding is :unknown { " (or hidden?)" } else { "" }
 }
 
-// What the record says of the selected building in the current year.
+// What the record says of the selected building in the current year, if that has no reply.
 pub fn entry(game: Game) -> Text {
   building = game.building()
   if record.is_question(game.puzzle, building, game.era) {
@@ -58,6 +58,17 @@ pub fn entry(game: Game) -> Text {
 fn one_of(names: [Str]) -> Text {
   last = names.size - 1
   if last == 0 { Text(names[0]) } else { "{names[..last].join(", ")} or {names[last]}" }
+}
+
+pub fn verdict(game: Game, reply: Reply) -> Text {
+  (title, year) = (reply.building.title, game.year(reply.era))
+  truth = match reply.truth {
+    :stood => "Every right answer has the {title} standing in {year}."
+    :absent => "No right answer has the {title} standing in {year}."
+    :unsettled => "Right answers differ on whether the {title} stood in {year}."
+  }
+
+  "{if reply.is_right() { "Right." } else { "Wrong." }} {truth}"
 }
 
 pub fn hint(game: Game, found: Hint) -> Text {
