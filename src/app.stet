@@ -3,10 +3,12 @@ import extra/tui { Key, Mods }
 import ./deal { BoxNumber, Level }
 import ./game { Game, Refusal }
 import ./hints { Hint, is_in_play }
+import ./plan { Placement, Plan }
 import ./record { Record, Truth }
+import ./rivals
 
 // A notice lasts until the next key that's pressed with the game in sight.
-pub type Notice = refused(Refusal) | hint(Hint) | solved
+pub type Notice = refused(Refusal) | hint(Hint) | solved | swapped(buildings_changed: Int)
 
 // The desk has one sketch and the player's answer. The gallery has all of the sketches. The record
 // is the desk, with a timeline of what the sketches prove.
@@ -167,6 +169,8 @@ fn App.press_in_record(edit self, key: Key) {
     :char('s') => @reply(:stood)
     :char('a') => @reply(:absent)
     :char('c') => @reply(:unsettled)
+    :enter => @swap_street()
+    :char(' ') => @swap_year()
     :char('r') | :tab | :escape => @screen = :desk
     else => {}
   }
@@ -174,6 +178,29 @@ fn App.press_in_record(edit self, key: Key) {
 
 fn App.reply(edit self, said: Truth) {
   @record.reply(@game.puzzle, @game.building(), @game.era, said)
+}
+
+fn App.selected_piece(self) -> Placement {
+  @game.puzzle.plan.find(@game.building()) else panic("a right answer has every piece")
+}
+
+fn App.swap_street(edit self) {
+  own = @selected_piece()
+  rival =
+    record.on_next_street(@game.puzzle, own) else fail Refusal.only_street(own.building, own.street)
+  @swap_for(rival)
+}
+
+fn App.swap_year(edit self) {
+  if @record.find(@game.building(), @game.era)?.truth != :unsettled { fail Refusal.not_unsettled }
+  rival = record.the_other_way(@game.puzzle, @selected_piece(), @game.era)
+    else panic("right answers differ on a year that's marked ~")
+  @swap_for(rival)
+}
+
+fn App.swap_for(edit self, take rival: Plan) {
+  @notice = :swapped(rivals.buildings_changed(@game.puzzle.plan, rival))
+  @game.swap_answer(rival)
 }
 
 // Turns to the sketch and the building that the hint is about.

@@ -2,7 +2,7 @@
 // module knows nothing about the screen.
 import ./buildings { Building }
 import ./fairness { can_be_given, is_fair }
-import ./plan { Era, Lot, Placement, Street, lots_per_street }
+import ./plan { Era, Lot, Placement, Plan, Street, lots_per_street }
 import ./puzzle { Puzzle, reproduces }
 import ./shoebox { Sketch }
 import ./skyline { Spot, seen_at, spot_count }
@@ -14,6 +14,8 @@ pub type Refusal =
   | dated_sketch_stays
   | nothing_to_undo
   | not_solved
+  | only_street(Building, Street)
+  | not_unsettled
 
 data Snapshot { puzzle: Puzzle, era: Era, selected: Size }
 
@@ -64,9 +66,9 @@ pub type Game {
     (@puzzle == old @puzzle and @past == old @past) or @past == old @past + [(old self).snapshot()]
   }
 
-  // A move changes no building but the one that's selected or in hand. `place` is private, and
-  // this covers the moves that call it.
-  claim every method except [undo, place] {
+  // A move changes no building but the one that's selected or in hand, unless it swaps the whole
+  // answer. `place` is private, and this covers the moves that call it.
+  claim every method except [undo, place, swap_answer] {
     every piece: Placement {
       piece.building == (old self).building()
         or piece.building == (old @held)?.building
@@ -240,6 +242,14 @@ pub fn Game.remove(edit self) {
   if @puzzle.plan.find(@building()) is none { return }
   @past.push(@snapshot())
   @puzzle.plan.remove(@building())
+}
+
+// Replaces the whole plan, as one move.
+pub fn Game.swap_answer(edit self, take rival: Plan) {
+  proved require can_be_given(rival, @puzzle.pieces, @puzzle.shoebox.sketches.size)
+
+  @past.push(@snapshot())
+  @puzzle.plan = rival
 }
 
 pub fn Game.undo(edit self) {

@@ -1,7 +1,7 @@
 // The record: what all of a solved box's right answers agree on, and what they leave open.
 import ./buildings { Building }
 import ./evidence
-import ./plan { Era, Street, street_count }
+import ./plan { Era, Placement, Plan, Street, street_count }
 import ./puzzle { Puzzle }
 import ./rivals { Rivals }
 
@@ -40,6 +40,21 @@ const all_streets: List<Street> = List.filled_by(street_count, street => street)
 // Returns the streets that right answers have the building on, from the front.
 pub fn possible_streets(others: Rivals, building: Building) -> List<Street> {
   all_streets.filter(street => others.nearest(building, :on(street)) is not none)
+}
+
+// Returns the nearest right answer with the building on its next possible street, going back and
+// round again, or none if it has no other.
+pub fn on_next_street(puzzle: Puzzle, own: Placement) -> Plan? {
+  others = Rivals.new(puzzle)
+  others.nearest(own.building, :on((own.street + 1) % street_count))
+    else others.nearest(own.building, :on((own.street + 2) % street_count))
+}
+
+// Returns the nearest right answer that differs from the player's on whether the building stood
+// then.
+pub fn the_other_way(puzzle: Puzzle, own: Placement, era: Era) -> Plan? {
+  Rivals.new(puzzle)
+    .nearest(own.building, if own.stands_in(era) { :absent(era) } else { :standing(era) })
 }
 
 pub data Reply { building: Building, era: Era, said: Truth, truth: Truth }

@@ -27,6 +27,10 @@ fn distance(own: Placement, other: Placement) -> Distance {
   (if own == other { 0 } else { 1 }, if own.street == other.street { 0 } else { 1 }, years)
 }
 
+pub fn buildings_changed(own: Plan, other: Plan) -> Int {
+  own.placements.count(piece => other.find(piece.building) != piece)
+}
+
 // Returns the buildings that the picture shows where this one would be.
 fn shown_in_place_of(picture: Picture, piece: Placement) -> List<Building> {
   var shown = List<Building>()

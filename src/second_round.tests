@@ -227,6 +227,11 @@ fn record_of_village_3() -> App {
 test "a record with every question answered is finished" {
   var app = record_of_village_3()
   expect status(go_to(edit app, :silo, 1900)) == "The Silo stood on the middle street."
+  before = copy app.game
+  expect status(type_keys(edit app, "\r"))
+    == "Every right answer has the Silo on the middle street."
+  expect app.game == before
+
   for year in [1900, 1933, 1966] {
     expect status(press_at(edit app, :bank, year, "a"))
       == "Right. No right answer has the Bank standing in {year}."
@@ -252,4 +257,60 @@ test "the longest box number fits beside the score" {
   expect screen.starts_with(" Capital, box {Int.max_value()} ")
   expect score(screen) == "1 right, 1 wrong, 2 left"
   expect type_keys(edit app, "r").starts_with(" Skylines Out of Order · Capital, box ")
+}
+
+test "the bottom line lists the record's keys" {
+  var app = record_of_village_1()
+  expect type_keys(edit app, "").lines()[status_row + 1].trim_end()
+    == "←→↑↓ move  s a c reply  Enter Space swap  u undo  r desk  n new  ? help  q quit"
+}
+
+fn answer_of(app: App) -> List<Placement> {
+  app.game.puzzle.plan.placements.sorted_by(piece => piece.building.title)
+}
+
+test "Space on a ~ year swaps to an answer that has it the other way" {
+  var app = half_answered()
+  screen = type_keys(edit app, " ")
+  expect answer_of(app) == [bank, flats, Placement { ..shed, first: 1 }, theater, works]
+  expect status(screen) == "Also right, with 1 building changed."
+  expect timeline(screen)[2] == `► Shed     middle 4~    ?  [ ~✗]  ?   ▆▆▆`
+  expect score(screen) == "1 right, 1 wrong, 2 left" and not app.is_replaying()
+
+  _ = type_keys(edit app, " ")
+  expect answer_of(app) == [bank, flats, Placement { ..shed, first: 2 }, theater, works]
+}
+
+test "Space is refused on a year that's unanswered, settled or no question" {
+  var app = half_answered()
+  (building, year) = each((Building.shed, 1900), (:bank, 1966), (:shed, 2000), (:works, 1900))
+  _ = go_to(edit app, building, year)
+  before = copy app.game
+  expect status(type_keys(edit app, " ")) == "Space needs a year marked ~." and app.game == before
+}
+
+test "Enter swaps to an answer with the building on its next street, and each swap is one move" {
+  var app = record_of_village_1()
+  screen = press_at(edit app, :works, 1933, "\r")
+  (back_bank, back_flats) = (Placement { ..bank, street: 2 }, Placement { ..flats, street: 2 })
+  expect answer_of(app) == [back_bank, back_flats, shed, theater, Placement { ..works, street: 1 }]
+  expect status(screen) == "Also right, with 3 buildings changed."
+  expect timeline(screen)[4] == `► Works    middle 1-2~  ·  [ · ] ▆▆▆  ▆▆▆`
+  expect not app.is_replaying()
+
+  expect status(type_keys(edit app, "\r")) == "Also right, with 1 building changed."
+  expect answer_of(app) == [back_bank, back_flats, shed, theater, works]
+
+  expect score(type_keys(edit app, "uu")) == "0 right, 0 wrong, 4 left"
+  expect answer_of(app) == [bank, flats, shed, theater, works]
+  expect score(type_keys(edit app, "u")) == "3 of 4 match"
+}
+
+test "Enter goes round the possible streets, and skips one that isn't" {
+  var app = record_of_village_1()
+  (building, streets) = each((Building.shed, [2, 0, 1]), (:bank, [2, 1, 2]))
+  for street in streets {
+    _ = press_at(edit app, building, 1900, "\r")
+    expect app.game.puzzle.plan.find(building)?.street == street
+  }
 }

@@ -121,6 +121,7 @@ fn status_line(app: App) -> (Text, Style) {
     some(:hint(hint)) => return (words.hint(app.game, hint), Style { color: :cyan, bold: true })
     some(:solved) =>
       return ("Your answer reproduces every sketch. r opens the record, n a new box.", good)
+    some(:swapped(count)) => return (words.swap(count), good)
     none => {}
   }
 
@@ -169,6 +170,7 @@ const gallery_keys = [
 const record_keys = [
   ("←→↑↓", "move"),
   ("s a c", "reply"),
+  ("Enter Space", "swap"),
   ("u", "undo"),
   ("r", "desk"),
   ("n", "new"),

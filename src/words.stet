@@ -15,6 +15,10 @@ pub fn refusal(game: Game, reason: Refusal) -> Text {
     :dated_sketch_stays => "Sketch A is dated {game.year(0)}, so it stays first."
     :nothing_to_undo => "There's nothing to undo."
     :not_solved => "Solve the box first."
+    :only_street(building, street) => {
+      "Every right answer has the {building.title} on the {street_name(street)} street."
+    }
+    :not_unsettled => "Space needs a year marked ~."
   }
 }
 
@@ -69,6 +73,10 @@ pub fn verdict(game: Game, reply: Reply) -> Text {
   }
 
   "{if reply.is_right() { "Right." } else { "Wrong." }} {truth}"
+}
+
+pub fn swap(buildings_changed: Int) -> Text {
+  "Also right, with {buildings_changed.with_noun("building", "buildings")} changed."
 }
 
 pub fn hint(game: Game, found: Hint) -> Text {
