@@ -21,8 +21,18 @@ fn check_record(solved: Solved, own: Plan) {
   for building in puzzle.pieces {
     streets = Set.of(solved.answers.filter_map(answer => answer.find(building)?.street))
     expect possible_streets(Rivals.new(puzzle), building) == streets.keys().sorted()
+
+    piece = own.find(building) else panic("a right answer has every piece")
+    in_turn = streets.keys().sorted()
+    next = in_turn.first_where(street => street > piece.street) else in_turn[0]
+    expect on_next_street(puzzle, piece)?.find(building)?.street
+      == if streets.size > 1 { some(next) } else { none }
+
     for era in 0..puzzle.shoebox.sketches.size {
-      expect truth(puzzle, building, era) == truth_by_trial(solved, building, era)
+      wanted = truth_by_trial(solved, building, era)
+      expect truth(puzzle, building, era) == wanted
+      expect the_other_way(puzzle, piece, era)?.find(building)?.stands_in(era)
+        == if wanted is :unsettled { some(not piece.stands_in(era)) } else { none }
     }
   }
 }

@@ -1,8 +1,12 @@
 // Plays the record from the keyboard, and reads it off the screen.
+import random
+import ./answers { Solved, solve }
 import ./app { App }
 import ./buildings { Building }
 import ./deal { BoxNumber, Level }
-import ./plan { Placement }
+import ./game { Game }
+import ./plan { Placement, Plan }
+import ./puzzle { Puzzle }
 import ./record
 import ./typing { down, escape, left, right, type_keys, up }
 
@@ -306,11 +310,116 @@ test "Enter swaps to an answer with the building on its next street, and each sw
   expect score(type_keys(edit app, "u")) == "3 of 4 match"
 }
 
-test "Enter goes round the possible streets, and skips one that isn't" {
+test "Enter goes round the possible streets" {
   var app = record_of_village_1()
   (building, streets) = each((Building.shed, [2, 0, 1]), (:bank, [2, 1, 2]))
   for street in streets {
     _ = press_at(edit app, building, 1900, "\r")
     expect app.game.puzzle.plan.find(building)?.street == street
+  }
+}
+
+fn letters_of(solved: Solved) -> Text {
+  solved.puzzle.shoebox.sketches.map(sketch => "{sketch.letter}").join("")
+}
+
+fn record_of(solved: Solved, own: Plan) -> App {
+  var app = App {
+    level: :village,
+    number: 1,
+    game: Game.new(Puzzle { ..solved.puzzle, plan: own }),
+  }
+
+  _ = type_keys(edit app, "r")
+  app
+}
+
+// The selected building's row, from its name to its last year.
+fn selected_row(screen: Str) -> Text {
+  timeline(screen).first_where(row => row.starts_with("►")) else panic("none is selected")
+}
+
+// Replies s to every question. Returns the years that get each sign, such as "Inn 1957".
+fn reply_to_all(edit app: App) -> Map<Text, List<Text>> {
+  var signs = Map<Text, List<Text>>()
+  for building in copy app.game.puzzle.pieces {
+    for era in 0..app.game.puzzle.shoebox.sketches.size {
+      year = app.game.year(era)
+      if not status(go_to(edit app, building, year)).starts_with("Did ") { continue }
+      row = selected_row(type_keys(edit app, "s"))
+      cell = row.split_in(ascii_set("[]")).get(1) else panic("no year is selected")
+      signs.get_or_insert(cell.trim(), []).push("{building.title} {year}")
+    }
+  }
+
+  signs
+}
+
+fn in_years(title: Str, years: [Int]) -> List<Text> { years.map(year => "{title} {year}") }
+
+test "capital 7 has the record that the ticket gives" {
+  set_time_limit(120s)
+  solved = solve(:capital, 7)
+  expect letters_of(solved) == "ABEHDCGF"
+  for own in [solved.answers[0], solved.answers[solved.answers.size - 1]] {
+    var app = record_of(solved, own)
+    expect score(type_keys(edit app, "")) == "0 right, 0 wrong, 20 left"
+    movable = solved.puzzle.pieces.filter(building => {
+      selected_row(go_to(edit app, building, 1900)).contains("~")
+    })
+
+    expect movable == [:clock, :inn, :kiln, :shed, :tower]
+    signs = reply_to_all(edit app)
+    expect signs.get("░✓")
+      == in_years("Flats", [1942, 1957])
+        + in_years("Shed", [1914, 1928, 1942])
+        + in_years("Theater", [1942, 1957])
+    expect signs.get("·✗") == in_years("Market", [1928, 1942, 1957, 1971, 1985, 2000])
+    expect signs.get("~✗")
+      == in_years("Clock", [1900, 1914, 1928, 1942]) + in_years("Inn", [1957, 1971, 1985])
+    expect score(type_keys(edit app, "")) == "7 right, 13 wrong, 0 left"
+  }
+}
+
+test "so does capital 101" {
+  set_time_limit(120s)
+  solved = solve(:capital, 101)
+  expect letters_of(solved) == "ABGCEDHF" and solved.answers.size == 1584
+  var app = record_of(solved, solved.answers[1000])
+  signs = reply_to_all(edit app)
+  expect ["░✓", "·✗", "~✗"].map(sign => signs.get(sign)?.size else 0) == [5, 8, 6]
+  expect score(type_keys(edit app, "")) == "5 right, 14 wrong, 0 left"
+}
+
+// What the record shows, apart from the selection and the streets of the player's own answer.
+fn findings_shown(screen: Str) -> List<Text> {
+  timeline(screen).map(row => {
+    var words = row.split_in(ascii_set(" []")).filter(word => not word.is_empty()).list()
+    words.retain(word => word is not "►" | "front" | "middle" | "back")
+    words.join(" ")
+  })
+}
+
+test "no keys in the record unsolve the box, change a reply, or make it depend on my answer" (
+  number: BoxNumber,
+  seed: Int,
+) {
+  set_time_limit(120s)
+  solved = solve(:village, number)
+  var rng = random.new(seed)
+  var app = record_of(solved, solved.answers[rng.below(solved.answers.size)])
+  keys = [up, down, left, right, right, "s", "a", "c", "c", "\r", " ", " ", "u", "x", ">", "h"]
+  for _ in 0..60 {
+    before = copy app
+    screen = type_keys(edit app, keys[rng.below(keys.size)])
+    expect app.screen is :record and solved.answers.has(app.game.puzzle.plan)
+    expect app.record.replies.first_items(before.record.replies.size) == before.record.replies
+
+    marks = timeline(screen).join("")
+    expect score(screen)
+      == "{marks.count("✓")} right, {marks.count("✗")} wrong, {marks.count("?")} left"
+
+    var other = App { ..record_of(solved, solved.answers[0]), record: app.record }
+    expect findings_shown(type_keys(edit other, "")) == findings_shown(screen)
   }
 }
