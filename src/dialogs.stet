@@ -21,11 +21,12 @@ const key_guide = [
   ("Enter", "pick up the building, to move it on the plan"),
   ("Space", "stretch its span to this year, or trim this year off"),
   ("x  u  h", "take it off the plan, undo, hint"),
+  ("r", "open a solved box's record, to see what the sketches prove"),
   ("n  ?  q", "new box, this help, quit"),
 ]
 
 const legend = """
-  In your skyline, × marks what's missing and red what's wrong. On the timeline, ░ is a building that's standing but hidden. Press any key.
+  In your skyline, × marks what's missing and red what's wrong. On the timeline, ░ is a building that's standing but hidden, and ! is a year in which the piece in hand would share a lot. Press any key.
   """
 
 pub fn show(app: App) {

@@ -271,6 +271,13 @@ test "the help fits the smallest window, and the key that closes it does nothing
   expect not type_keys(edit app, "x").contains("Press any key.") and app.game.preview() == [inn]
 }
 
+test "the help explains the record, and the mark for a shared lot" {
+  var app = lane_app([])
+  screen = type_keys(edit app, "?")
+  expect screen.contains("r          open a solved box's record")
+  expect screen.contains("and ! is a year in") and screen.contains("would share a lot.")
+}
+
 test "quitting asks first, but only if work would be lost" {
   var untouched = lane_app([]), started = lane_app([])
   _ = type_keys(edit untouched, "q")
