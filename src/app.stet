@@ -1,11 +1,12 @@
 // The state of the interface, and what each key does to it.
 import extra/tui { Key, Mods }
 import ./deal { BoxNumber, Level }
+import ./fairness { can_be_given }
 import ./game { Game, Refusal }
 import ./hints { Hint, is_in_play }
 import ./plan { Placement, Plan }
 import ./record { Record, Truth }
-import ./rivals
+import ./rivals { is_won }
 
 // A notice lasts until the next key that's pressed with the game in sight.
 pub type Notice = refused(Refusal) | hint(Hint) | solved | swapped(buildings_changed: Int)
@@ -57,6 +58,25 @@ pub fn App.press(edit self, key: Key) {
     or @screen is :desk
     or (@screen is :record and old @screen is :record)
   claim if @screen is :record { @game.puzzle.is_solved() }
+
+  // A swap leaves the box solved, and the record open where it was.
+  claim if is_won(old @game.puzzle) and @notice is some(:swapped(_)) {
+    @game.puzzle.is_solved()
+      and @screen is :record
+      and (@game.era, @game.selected) == (old @game.era, old @game.selected)
+  }
+
+  // Replies are only lost by opening a new box.
+  claim (old @record.replies).is_prefix_of(@record.replies)
+    or (old @dialog is some(:new_box) and not @game.has_moves())
+
+  // A key that adds a reply gives it the truth.
+  claim if is_won(old @game.puzzle) {
+    every reply in @record.replies {
+      (old @record.replies).has(reply)
+        or reply.truth.is_exact(@game.puzzle, reply.building, reply.era)
+    }
+  }
 
   (was_solved, plan_before) = (@game.puzzle.is_solved(), @game.puzzle.plan)
   @notice = none
@@ -184,7 +204,18 @@ fn App.selected_piece(self) -> Placement {
   @game.puzzle.plan.find(@game.building()) else panic("a right answer has every piece")
 }
 
+// Only the plan has changed, and if the box was solved, it still is.
+spec fn App.is_swapped_from(self, before: App) -> Bool {
+  self == App { ..before, game: @game, notice: @notice }
+    and @notice is some(:swapped(_))
+    and (@game.era, @game.selected) == (before.game.era, before.game.selected)
+    and (if is_in_play(before.game.puzzle) { is_in_play(@game.puzzle) })
+    and (if is_won(before.game.puzzle) { @game.puzzle.is_solved() })
+}
+
 fn App.swap_street(edit self) {
+  claim if fails { self == old self } else { @is_swapped_from(old self) }
+
   own = @selected_piece()
   rival =
     record.on_next_street(@game.puzzle, own) else fail Refusal.only_street(own.building, own.street)
@@ -192,6 +223,8 @@ fn App.swap_street(edit self) {
 }
 
 fn App.swap_year(edit self) {
+  claim if fails { self == old self } else { @is_swapped_from(old self) }
+
   if @record.find(@game.building(), @game.era)?.truth != :unsettled { fail Refusal.not_unsettled }
   rival = record.the_other_way(@game.puzzle, @selected_piece(), @game.era)
     else panic("right answers differ on a year that's marked ~")
@@ -199,6 +232,8 @@ fn App.swap_year(edit self) {
 }
 
 fn App.swap_for(edit self, take rival: Plan) {
+  proved require can_be_given(rival, @game.puzzle.pieces, @game.puzzle.shoebox.sketches.size)
+
   @notice = :swapped(rivals.buildings_changed(@game.puzzle.plan, rival))
   @game.swap_answer(rival)
 }
