@@ -1,0 +1,77 @@
+// Solves a capital in the built program, PROGRAM, and times the keys of its record. Of the boxes
+// that can come up at random, this is among those whose searches take longest.
+import exec
+import net
+import settings
+import extra/tui
+import ./watching { wait_for }
+
+// L, R, U and D stand for the arrows.
+const solution = [
+  "RR<RR<RRR<",             // the order
+  "RR\rRRR\r",              // the chapel
+  "DLLLLL\rUURRR\rRRRRR ",  // the flats
+  "DLL\rRRR\rR ",           // the hotel
+  "DLLLLL\rURRRR\rRR ",     // the inn
+  "DLL\rR\rRRRRRRR ",       // the kiln
+  "DLLLLL\rUUR\rRRRRR ",    // the market
+  "DLLLLLL\rUU\r",          // the offices
+  "DRR\rUU\rRRRR ",         // the shed
+  "DLLLLL\rRRR\r",          // the silo
+  "DRRRR\rU\r",             // the station
+  "DLLLLLL\rU\rR ",         // the theater
+  "DL\rURR\rRRRR ",         // the works
+]
+
+const pieces = 12
+const years = [1900, 1914, 1928, 1942, 1957, 1971, 1985, 2000]
+const time_for_a_key = 500ms
+
+fn send(terminal: net.Conn, keys: Str) {
+  var codes = Text(keys)
+  for (name, code) in [("D", "\x1b[B"), ("L", "\x1b[D"), ("U", "\x1b[A"), ("R", "\x1b[C")] {
+    codes = codes.replace(name, code)
+  }
+
+  terminal.add(codes.bytes)
+}
+
+// Panics unless these keys, all together, show `text` within the time that one key may take.
+fn press(terminal: net.Conn, edit screen: tui.Pane, keys: Str, text: Str) {
+  start = Clock.monotonic()
+  send(terminal, keys)
+  wait_for(terminal, edit screen, text)
+  taken = Clock.monotonic() - start
+  if taken >= time_for_a_key { panic("it took {taken} to show {text}") }
+}
+
+fn main() {
+  program = settings.program("PROGRAM") else panic("PROGRAM isn't set")
+  options = exec.Start {
+    input: :terminal,
+    output: :terminal,
+    rows: 24,
+    columns: 80,
+    input_permit: exec.any_input(),
+  }
+
+  :started(child) = exec.start("{program} capital 7087", options) else panic("it didn't start")
+  terminal = Exec.stream(child, :input) else panic("it has no terminal")
+  var screen = tui.Pane.new(80, 24, 0)
+  wait_for(terminal, edit screen, "Sketch A, dated 1900")
+  send(terminal, solution.join(""))
+  wait_for(terminal, edit screen, "Solved! 8 of 8 match")
+  press(terminal, edit screen, "r{"L".repeat(years.size)}", "0 right, 0 wrong")
+
+  // A reply and both swaps are tried in every year. The arrow after them shows that they're done.
+  for _ in 0..pieces {
+    for year in years[1..] {
+      press(terminal, edit screen, "c \rR", "Your plan for {year}")
+    }
+
+    press(terminal, edit screen, "c \rD{"L".repeat(years.size)}", "Your plan for 1900")
+  }
+
+  wait_for(terminal, edit screen, "wrong, 0 left")
+  press(terminal, edit screen, "r", "Solved! 8 of 8 match")
+}
