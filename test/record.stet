@@ -4,7 +4,7 @@ import exec
 import net
 import settings
 import extra/tui
-import ./watching { wait_for }
+import ./watching { read_to_end, wait_for }
 
 // L, R, U and D stand for the arrows.
 const solution = [
@@ -74,4 +74,7 @@ fn main() {
 
   wait_for(terminal, edit screen, "wrong, 0 left")
   press(terminal, edit screen, "r", "Solved! 8 of 8 match")
+  send(terminal, "q")
+  read_to_end(terminal)
+  if not exec.wait_for_end(child) is :exited(0) { panic("it didn't end cleanly") }
 }

@@ -3,9 +3,8 @@
 // Keep this to starting, a key or two and quitting. Test whole screens with a ui.Session.
 import exec
 import settings
-import tasks
 import extra/tui
-import ./watching { wait_for }
+import ./watching { read_to_end, wait_for }
 
 fn main() {
   program = settings.program("PROGRAM") else panic("PROGRAM isn't set")
@@ -24,8 +23,6 @@ fn main() {
   terminal.add("\x1b[C".bytes)
   wait_for(terminal, edit screen, "Sketch B, as 1914?")
   terminal.add("q".bytes)
-
-  // Read to the end, since it can't end while the terminal's buffer is full.
-  while tasks.limit_waits(10s, () => terminal.next()) is not none {}
+  read_to_end(terminal)
   if not exec.wait_for_end(child) is :exited(0) { panic("it didn't end cleanly") }
 }

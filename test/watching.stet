@@ -10,3 +10,8 @@ pub fn wait_for(terminal: net.Conn, edit screen: tui.Pane, text: Str) {
     _ = screen.push(output else panic("it didn't show {text}, but {screen.frame(0).text()}"))
   }
 }
+
+// The program can't end while the terminal's buffer is full.
+pub fn read_to_end(terminal: net.Conn) {
+  while tasks.limit_waits(10s, () => terminal.next()) is not none {}
+}
