@@ -44,16 +44,7 @@ pub spec fn Truth.is_exact(self, puzzle: Puzzle, building: Building, era: Era) -
 pub fn truth(puzzle: Puzzle, building: Building, era: Era) -> Truth {
   claim if is_won(puzzle) and puzzle.pieces.has(building) { result.is_exact(puzzle, building, era) }
 
-  prove if is_won(puzzle) { is_rival(puzzle, puzzle.plan) }
-  prove every answer: Plan {
-    if is_won(puzzle) and puzzle.pieces.has(building) and is_rival(puzzle, answer) {
-      meets(answer, building, :standing(era)) == answer.has_standing(building, era)
-        and meets(answer, building, :absent(era)) != answer.has_standing(building, era)
-    }
-  } by {
-    rivals.has_every_piece(puzzle, answer, building)
-  }
-
+  proof rivals.stands_or_is_absent(puzzle, building, era)
   others = Rivals.new(puzzle)
   if others.nearest(building, :absent(era)) is none {
     :stood
@@ -105,8 +96,6 @@ pub proof fn any_answer_has_the_same_record(
   claim every street in 0..street_count {
     could_be_on(mine, building, street) == could_be_on(yours, building, street)
   }
-
-  prove every answer: Plan { is_rival(mine, answer) == is_rival(yours, answer) }
 }
 
 // It keeps to the box's pieces and years, if the player's answer does.
@@ -164,16 +153,7 @@ pub fn the_other_way(puzzle: Puzzle, own: Placement, era: Era) -> Plan? {
       )
   }
 
-  prove if is_won(puzzle) { is_rival(puzzle, puzzle.plan) }
-  prove every answer: Plan {
-    if is_won(puzzle) and puzzle.plan.placements.has(own) and is_rival(puzzle, answer) {
-      meets(answer, own.building, :standing(era)) == answer.has_standing(own.building, era)
-        and meets(answer, own.building, :absent(era)) != answer.has_standing(own.building, era)
-    }
-  } by {
-    rivals.has_every_piece(puzzle, answer, own.building)
-  }
-
+  proof rivals.stands_or_is_absent(puzzle, own.building, era)
   Rivals.new(puzzle)
     .nearest(own.building, if own.stands_in(era) { :absent(era) } else { :standing(era) })
 }

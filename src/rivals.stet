@@ -99,6 +99,15 @@ fn shown_in_place_of(picture: Picture, piece: Placement) -> List<Building> {
   shown
 }
 
+fn in_any_year(shown: [List<Building>], first: Era, last: Era) -> List<Building> {
+  require first <= last < shown.size
+  claim every other: Building {
+    result.has(other) == any era in first..=last { shown[era].has(other) }
+  }
+
+  Building.all.filter(other => shown[first..last + 1].any(each => each.has(other)))
+}
+
 // Returns true if the span has every year in which the building is seen, and none in which it's
 // absent.
 fn suits(found: [Finding], first: Era, last: Era) -> Bool {
@@ -113,46 +122,31 @@ fn suits(found: [Finding], first: Era, last: Era) -> Bool {
 
 // Returns each street and span that the building could have if no other were in its way.
 fn candidates(sketches: [Sketch], own: Placement) -> List<Candidate> {
-  claim every each in result { is_candidate(each, sketches, own) }
-  claim every piece: Placement {
-    if could_replace(piece, sketches, own) {
-      any each in result { each.piece == piece }
-    }
-  }
+  claim is_row_for(result, sketches, own)
 
   found = evidence.findings(sketches, own.building)
   shown = sketches.map(sketch => shown_in_place_of(sketch.picture, own))
+  prove every era in 0..sketches.size {
+    every other: Building {
+      shown[era].has(other) == is_in_place_of(sketches[era].picture, other, own)
+    }
+  }
+
   var row = List<Candidate>()
   for last in 0..sketches.size {
-    invariant every each in row { is_candidate(each, sketches, own) }
-    invariant every piece: Placement {
-      if could_replace(piece, sketches, own) and piece.last < last {
-        any each in row { each.piece == piece }
-      }
-    }
+    invariant is_row_up_to(row, sketches, own, (last, 0, 0))
 
     for first in 0..last + 1 {
-      invariant every each in row { is_candidate(each, sketches, own) }
-      invariant every piece: Placement {
-        if could_replace(piece, sketches, own) and (piece.last, piece.first) < (last, first) {
-          any each in row { each.piece == piece }
-        }
-      }
+      invariant is_row_up_to(row, sketches, own, (last, first, 0))
 
       if not suits(found, first, last) { continue }
-      hidden_by = Building.all.filter(other => shown[first..last + 1].any(each => each.has(other)))
+      hidden_by = in_any_year(shown, first, last)
       prove every other: Building {
         hidden_by.has(other) == is_hidden_by(sketches, Placement { ..own, first, last }, other)
       }
 
       for street in 0..street_count {
-        invariant every each in row { is_candidate(each, sketches, own) }
-        invariant every piece: Placement {
-          if could_replace(piece, sketches, own)
-              and (piece.last, piece.first, piece.street) < (last, first, street) {
-            any each in row { each.piece == piece }
-          }
-        }
+        invariant is_row_up_to(row, sketches, own, (last, first, street))
 
         piece = Placement { ..own, street, first, last }
         row.push(Candidate { piece, hidden_by, distance: distance(own, piece) })

@@ -34,6 +34,20 @@ spec fn is_candidate(each: Candidate, sketches: [Sketch], own: Placement) -> Boo
     }
 }
 
+// The row has only candidates, and has all that come before this last year, first year and street.
+spec fn is_row_up_to(
+  row: [Candidate],
+  sketches: [Sketch],
+  own: Placement,
+  next: (Int, Int, Int),
+) -> Bool {
+  every each in row { is_candidate(each, sketches, own) } and every piece: Placement {
+    if could_replace(piece, sketches, own) and (piece.last, piece.first, piece.street) < next {
+      any each in row { each.piece == piece }
+    }
+  }
+}
+
 spec fn is_row_for(row: [Candidate], sketches: [Sketch], own: Placement) -> Bool {
   every each in row { is_candidate(each, sketches, own) } and every piece: Placement {
     if could_replace(piece, sketches, own) {
@@ -62,17 +76,17 @@ proof fn spans_overlap_by(a: Placement, b: Placement, eras: Int) {
 spec fn unmoved(puzzle: Puzzle) -> [Int] { range_list(0, puzzle.shoebox.sketches.size) }
 
 // A right answer has every piece, on the player's lot, and with a span that suits the sketches.
-pub proof fn has_every_piece(puzzle: Puzzle, answer: Plan, building: Building) {
+proof fn has_every_piece(puzzle: Puzzle, answer: Plan, building: Building) {
   require is_won(puzzle), is_rival(puzzle, answer), puzzle.pieces.has(building)
   claim puzzle.plan.find(building) is some(own)
     and answer.find(building) is some(piece)
     and could_replace(piece, puzzle.shoebox.sketches, own)
 
   spec sketches = puzzle.shoebox.sketches
-  prove is_right_answer(sketches, unmoved(puzzle), answer)
   prove is_right_answer(sketches, unmoved(puzzle), puzzle.plan)
   evidence.one_lot_is_the_right_one(sketches, unmoved(puzzle), answer, building, 0)
   if answer.find(building) is some(piece) {
+    // The sketches allow one lot, and both answers have the building there.
     evidence.one_lot_is_the_right_one(sketches, unmoved(puzzle), answer, building, piece.lot)
     evidence.one_lot_is_the_right_one(sketches, unmoved(puzzle), puzzle.plan, building, piece.lot)
     prove every era in 0..sketches.size {
@@ -89,17 +103,6 @@ proof fn what_hides_is_nearer(puzzle: Puzzle, answer: Plan, far: Placement, near
   require is_rival(puzzle, answer), answer.placements.has(far), answer.placements.has(near)
   require far != near, is_hidden_by(puzzle.shoebox.sketches, far, near.building)
   claim near.street < far.street
-
-  prove every era in 0..puzzle.shoebox.sketches.size {
-    every spot in 0..spot_count {
-      if puzzle.shoebox.sketches[era].picture[spot]?.building == near.building
-          and fills(far, era, spot) {
-        near.street < far.street
-      }
-    }
-  } by {
-    skyline.the_rest_are_behind(answer, era, spot, near.building, far.building)
-  }
 }
 
 // `pick_of` has to give something for a row that has none of an answer's placements.
@@ -131,12 +134,6 @@ proof fn a_rival_is_a_pick(puzzle: Puzzle, rows: [List<Candidate>], answer: Plan
 
   prove every at in 0..rows.size {
     is_candidate(pick[at], puzzle.shoebox.sketches, puzzle.plan.placements[at])
-  }
-
-  prove every one in 0..rows.size {
-    every other in 0..rows.size {
-      if one != other { pick[one].piece.building != pick[other].piece.building }
-    }
   }
 
   prove every far in 0..rows.size {
@@ -173,7 +170,6 @@ proof fn covers_no_sky(puzzle: Puzzle, own: Placement, piece: Placement, era: Er
   claim puzzle.shoebox.sketches[era].picture[spot] is not none
 
   spec sketches = puzzle.shoebox.sketches
-  prove is_right_answer(sketches, unmoved(puzzle), puzzle.plan)
   evidence.findings_are_true(sketches, unmoved(puzzle), puzzle.plan, own.building, era)
   prove every lot in evidence.possible_lots(sketches, own.building) { lot == own.lot } by {
     evidence.one_lot_is_the_right_one(sketches, unmoved(puzzle), puzzle.plan, own.building, lot)
@@ -193,10 +189,6 @@ proof fn shows_what_is_seen(
   require puzzle.shoebox.sketches[era].picture[spot]?.building == own.building
   claim fills(piece, era, spot)
   claim puzzle.shoebox.sketches[era].picture[spot] == stroke_at(piece.building, piece.lot, spot)
-
-  prove skyline.shows(puzzle.shoebox.sketches[era].picture, own.building)
-
-  skyline.the_rest_are_behind(puzzle.plan, era, spot, own.building, own.building)
 }
 
 spec fn is_plan_of(answer: Plan, pick: [Candidate]) -> Bool {
@@ -221,7 +213,6 @@ proof fn a_pick_draws_the_spot(
   prove every at in 0..own.size { is_candidate(pick[at], sketches, own[at]) }
   prove seen_at(own, era, spot) == sketches[era].picture[spot]
   if sketches[era].picture[spot] is some(stroke) {
-    prove any at in 0..own.size { own[at].building == stroke.building }
     if own.find_where(piece => piece.building == stroke.building) is some(shown) {
       shows_what_is_seen(puzzle, own[shown], pick[shown].piece, era, spot)
 
@@ -260,5 +251,17 @@ proof fn a_pick_is_a_rival(
     }
   } by {
     a_pick_draws_the_spot(puzzle, rows, pick, answer, era, spot)
+  }
+}
+
+// A right answer meets just one of the two wishes about a year.
+pub proof fn stands_or_is_absent(puzzle: Puzzle, building: Building, era: Era) {
+  claim every answer: Plan {
+    if is_won(puzzle) and puzzle.pieces.has(building) and is_rival(puzzle, answer) {
+      meets(answer, building, :standing(era)) == answer.has_standing(building, era)
+        and meets(answer, building, :absent(era)) != answer.has_standing(building, era)
+    }
+  } by {
+    has_every_piece(puzzle, answer, building)
   }
 }
