@@ -34,7 +34,32 @@ the game waits, and you can only quit.
 | Enter | Pick up the building. The arrows move it, Enter puts it down and Esc cancels |
 | Space | Stretch the building's span to this year, or trim this year off its end |
 | `x` `u` `h` | Take the building off the plan, undo, get a hint |
+| `r` | Open the record of a solved box |
 | `n` `?` `q` | New box, help, quit |
+
+## The record
+Most boxes have several right answers. Once yours is one of them, the record asks what they all agree
+on. Each year in which a building may be hidden is a question, `?`, which you answer once. A place
+ends in `~` if some right answer has the building on another street.
+
+```text
+                      1900 1933 1966 2000
+  Building Stood at   A ✓  C ✓  B ✓  D ✓
+  Bank     middle 2-3~ ▆▆▆  ▆▆▆   ░✓  ▆▆▆
+  Flats    middle 1~   ▆▆▆  ▆▆▆  ▆▆▆  ▆▆▆
+► Shed     middle 4~    ?  [ ~✗]  ?   ▆▆▆
+```
+
+| Key | What it does |
+|-|-|
+| `s` | Reply that every right answer has the building standing then, which is shown as `░` |
+| `a` | Reply that none has, `·` |
+| `c` | Reply that you can't tell, since they differ, `~` |
+| Enter | Swap your answer for the nearest right one with the building on its next possible street |
+| Space | On a `~` year, swap it for the nearest that has that year the other way |
+| `r`, Tab or Esc | Go back to the desk |
+
+The arrows, `u`, `n`, `?` and `q` work as on the desk.
 
 ## What's proved
 The proofs are about calls that return. They don't rule out a panic, and they stop short of the screen.
@@ -64,18 +89,33 @@ The proofs are about calls that return. They don't rule out a panic, and they st
   until that's right. The sentence that puts it into words is only tested.
 - **Moves.** No move or undo loses or repeats a sketch or a piece, or moves the dated sketch. The year,
   the selection and every span stay inside the box. A move changes no building but the one that's
-  selected or in hand, and carrying a piece keeps its span. Moving a sketch, putting a piece down or
-  changing a span is refused only if it would shift the dated sketch, share a lot or break a span,
-  and then it changes nothing in the game. Undo restores the answer as it was before the last change,
-  if there was one. A key that changes the plan never leaves you among the side-by-side sketches,
-  where you couldn't see that.
+  selected or in hand, unless it's one of the record's swaps, and carrying a piece keeps its span.
+  Moving a sketch, putting a piece down or changing a span is refused only if it would shift the
+  dated sketch, share a lot or break a span, and then it changes nothing in the game. Undo restores
+  the answer as it was before the last change, if there was one. A key that changes the plan never
+  leaves you among the side-by-side sketches, where you couldn't see that.
+- **The record.** It's only open while the box is solved. On a dealt box, the truth that a reply is
+  marked against, and the streets that are found possible for a building, are exact about every right
+  answer that the box's pieces and years allow. So they're the same whichever one is yours, as are
+  the questions. The signs and sentences that show them are only tested.
+- **Replies.** A question takes the first reply to it and no other, and other years take none. No
+  key changes or loses a reply, except by opening a new box. Adding up the score is only tested.
+- **Swaps.** A swap leaves a dealt box solved, with the record open on the same year and building.
+  The search for one finds an answer just when some right answer has the building on another street,
+  or has that year the other way. It takes the next possible street, and no such answer changes fewer
+  buildings, then moves fewer, and then adds or drops fewer years. That Enter and Space ask for the
+  selected building and year, when they refuse, and the number that they report are only tested.
 - **A small window.** No key that's pressed at "Enlarge the window." changes your answer, the year, the
   selection, a piece in hand or a hint, and there `q` never quits an unsolved box with moves unless
-  you then answer `y`. Which sizes get that message, and that an open dialog waits, are only tested.
+  you then answer `y`. Which sizes get that message, that an open dialog waits, and that `q` asks
+  about a half-answered record are only tested.
 
 ## What's only tested
 - The words. Tests find every right answer to some dealt boxes by trial, read the hints, the captions
   and "(or hidden?)" off the screen, and check them against each answer.
+- That the record is quick. A script times its keys on a capital, against a limit of half a second.
+  Its searches have been run once on every box that can come up at random, from six answers to each,
+  and none took more than 25 ms.
 - That the game can be played without color: two skylines that differ never have the same characters.
   A test tries every way to fill a lot.
 - That a level and a number still deal the same box. 32 boxes are recorded.
