@@ -173,6 +173,7 @@ fn App.press_on_desk(edit self, key: Key) {
   match key {
     :enter => @game.pick_up()
     :char(' ') => @game.toggle_era()
+    :char('f') => @game.fit_years()
     :char('x') | :delete | :backspace => @game.remove()
     :tab => @screen = :gallery
     else => {}

@@ -109,6 +109,13 @@ pub fn findings(sketches: [Sketch], building: Building) -> List<Finding> {
   })
 }
 
+// Returns the positions of the first and the last sketch that show the building, if any does.
+pub fn first_and_last_seen(sketches: [Sketch], building: Building) -> (Era, Era)? {
+  first = try sketches.find_where(sketch => skyline.shows(sketch.picture, building))
+  last = try sketches.find_last_where(sketch => skyline.shows(sketch.picture, building))
+  (first, last)
+}
+
 // Three sketches that can't be in this order, since the building would have to go up twice.
 pub data Gap { before: Size, absent: Size, after: Size }
 

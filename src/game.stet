@@ -1,6 +1,7 @@
 // A puzzle in play: what's selected, what's in hand, and the moves that a player can make. This
 // module knows nothing about the screen.
 import ./buildings { Building }
+import ./evidence
 import ./fairness { can_be_given, is_fair }
 import ./plan { Era, Lot, Placement, Plan, Street, lots_per_street }
 import ./puzzle { Puzzle, reproduces }
@@ -11,6 +12,7 @@ import ./skyline { Spot, seen_at, spot_count }
 pub type Refusal =
   | lot_taken(occupant: Building, era: Era)
   | span_would_break(Building)
+  | not_on_plan(Building)
   | dated_sketch_stays
   | nothing_to_undo
   | not_solved
@@ -234,6 +236,16 @@ pub fn Game.toggle_era(edit self) {
   placement = @puzzle.plan.find(@building()) else return @pick_up()
   if placement.first == @era == placement.last { return @remove() }
   @place(placement.toggled(@era) else fail Refusal.span_would_break(placement.building))
+}
+
+// Has the selected building stand from the first sketch that shows it to the last. A span is never
+// broken, so that includes any years between in which it's unseen.
+pub fn Game.fit_years(edit self) {
+  piece = @puzzle.plan.find(@building()) else fail Refusal.not_on_plan(@building())
+  (first, last) = evidence.first_and_last_seen(@puzzle.shoebox.sketches, piece.building)
+    else panic("every piece shows in some sketch")
+  fitted = Placement { ..piece, first, last }
+  if fitted != piece { @place(fitted) }
 }
 
 pub fn Game.remove(edit self) {

@@ -8,43 +8,12 @@ import ./game { Game }
 import ./plan { Placement, Plan }
 import ./puzzle { Puzzle }
 import ./record
-import ./typing { down, escape, left, right, type_keys, up }
-
-const status_row = 22
-
-// Returns the screen after the arrows have been pressed to reach this building and year.
-fn go_to(edit app: App, building: Building, year: Int) -> Text {
-  var keys = ""
-  position = app.game.puzzle.pieces.find(building) else panic("it isn't one of the pieces")
-  keys.add(down.repeat((position - app.game.selected).floor_mod(app.game.puzzle.pieces.size)))
-  keys.add(left.repeat(app.game.era))
-  for era in 0..app.game.puzzle.shoebox.sketches.size {
-    if app.game.year(era) < year { keys.add(right) }
-  }
-
-  type_keys(edit app, keys)
+import ./typing {
+  down, escape, go_to, left, press_at, right, set_out, status, status_row, type_keys, up,
 }
 
-fn press_at(edit app: App, building: Building, year: Int, keys: Str) -> Text {
-  _ = go_to(edit app, building, year)
-  type_keys(edit app, keys)
-}
-
-// Deals a box, puts its sketches in the order of these letters, and places these pieces.
 fn played(level: Level, number: BoxNumber, letters: Str, answer: [Placement]) -> App {
-  var app = App.new(level, number)
-  for era, letter in letters.char_list() {
-    at = app.game.puzzle.shoebox.sketches.find_where(sketch => sketch.letter == letter)
-      else panic("no sketch has that letter")
-    _ = press_at(edit app, app.game.building(), app.game.year(at), "<".repeat(at - era))
-  }
-
-  for piece in answer {
-    place = "\r{up.repeat(piece.street)}{right.repeat(piece.lot)}\r"
-    span = if piece.last > piece.first { "{right.repeat(piece.last - piece.first)} " } else { "" }
-    _ = press_at(edit app, piece.building, app.game.year(piece.first), "{place}{span}")
-  }
-
+  app = set_out(level, number, letters, answer)
   expect app.game.puzzle.is_solved()
   app
 }
@@ -64,8 +33,6 @@ fn record_of_village_1() -> App {
   _ = type_keys(edit app, "r")
   app
 }
-
-fn status(screen: Str) -> Text { screen.lines()[status_row].trim_end() }
 
 fn score(screen: Str) -> Text {
   (screen.lines()[0].trim_end().split_text("  ").last() else "").trim_start()

@@ -1,6 +1,9 @@
 // A Session runs the view with no terminal.
 import extra/term_ui as ui
 import ./app { App }
+import ./buildings { Building }
+import ./deal { BoxNumber, Level }
+import ./plan { Placement }
 import ./view { show }
 
 pub const up = "\x1b[A"
@@ -28,4 +31,44 @@ pub fn resize_and_type(
   session.resize(size)
   session.send_keys(keys, uses_alt: false)
   render(edit session, edit app)
+}
+
+pub const status_row = 22
+
+pub fn status(screen: Str) -> Text { screen.lines()[status_row].trim_end() }
+
+// Returns the screen after the arrows have been pressed to reach this building and year.
+pub fn go_to(edit app: App, building: Building, year: Int) -> Text {
+  var keys = ""
+  position = app.game.puzzle.pieces.find(building) else panic("it isn't one of the pieces")
+  keys.add(down.repeat((position - app.game.selected).floor_mod(app.game.puzzle.pieces.size)))
+  keys.add(left.repeat(app.game.era))
+  for era in 0..app.game.puzzle.shoebox.sketches.size {
+    if app.game.year(era) < year { keys.add(right) }
+  }
+
+  type_keys(edit app, keys)
+}
+
+pub fn press_at(edit app: App, building: Building, year: Int, keys: Str) -> Text {
+  _ = go_to(edit app, building, year)
+  type_keys(edit app, keys)
+}
+
+// Deals a box, puts its sketches in the order of these letters, and places these pieces.
+pub fn set_out(level: Level, number: BoxNumber, letters: Str, answer: [Placement]) -> App {
+  var app = App.new(level, number)
+  for era, letter in letters.char_list() {
+    at = app.game.puzzle.shoebox.sketches.find_where(sketch => sketch.letter == letter)
+      else panic("no sketch has that letter")
+    _ = press_at(edit app, app.game.building(), app.game.year(at), "<".repeat(at - era))
+  }
+
+  for piece in answer {
+    place = "\r{up.repeat(piece.street)}{right.repeat(piece.lot)}\r"
+    span = if piece.last > piece.first { "{right.repeat(piece.last - piece.first)} " } else { "" }
+    _ = press_at(edit app, piece.building, app.game.year(piece.first), "{place}{span}")
+  }
+
+  app
 }

@@ -12,6 +12,7 @@ pub fn refusal(game: Game, reason: Refusal) -> Text {
     :span_would_break(building) => {
       "The {building.title} can't go up twice. Shorten the span from one of its ends."
     }
+    :not_on_plan(building) => "Put the {building.title} on the plan first."
     :dated_sketch_stays => "Sketch A is dated {game.year(0)}, so it stays first."
     :nothing_to_undo => "There's nothing to undo."
     :not_solved => "Solve the box first."
