@@ -33,6 +33,7 @@ the game waits, and you can only quit.
 | Tab | Show the sketches side by side, or go back |
 | Enter | Pick up the building. The arrows move it, Enter puts it down and Esc cancels |
 | Space | Stretch the building's span to this year, or trim this year off its end |
+| `f` | Fit the building's span to the sketches: from the first that shows it to the last, with any years between |
 | `x` `u` `h` | Take the building off the plan, undo, get a hint |
 | `r` | Open the record of a solved box |
 | `n` `?` `q` | New box, help, quit |

@@ -16,10 +16,10 @@ const story = """
 
 const key_guide = [
   ("← →  ↑ ↓", "choose a year, and a building"),
-  ("< >", "move the sketch earlier or later"),
-  ("Tab", "see the sketches side by side"),
+  ("< >  Tab", "move the sketch earlier or later, see the sketches side by side"),
   ("Enter", "pick up the building, to move it on the plan"),
   ("Space", "stretch its span to this year, or trim this year off"),
+  ("f", "fit its span to the sketches, from first seen to last seen"),
   ("x  u  h", "take it off the plan, undo, hint"),
   ("r", "open a solved box's record, to see what the sketches prove"),
   ("n  ?  q", "new box, this help, quit"),

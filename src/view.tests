@@ -278,6 +278,24 @@ test "the help explains the record, and the mark for a shared lot" {
   expect screen.contains("and ! is a year in") and screen.contains("would share a lot.")
 }
 
+test "the help explains f, and has room for every other key above the bottom line" {
+  var app = lane_app([])
+  lines = type_keys(edit app, "?").lines()
+  expect lines[10..18].map(line => Text(line.trim_prefix("│").trim_suffix("│").trim())) == [
+    "← →  ↑ ↓   choose a year, and a building",
+    "< >  Tab   move the sketch earlier or later, see the sketches side by side",
+    "Enter      pick up the building, to move it on the plan",
+    "Space      stretch its span to this year, or trim this year off",
+    "f          fit its span to the sketches, from first seen to last seen",
+    "x  u  h    take it off the plan, undo, hint",
+    "r          open a solved box's record, to see what the sketches prove",
+    "n  ?  q    new box, this help, quit",
+  ]
+  expect lines[21].contains("Press any key.") and lines[22].starts_with("╰")
+  expect lines[23].trim_end()
+    == "←→ year  ↑↓ building  Enter place  Space span  Tab sort  h hint  ? help  q quit"
+}
+
 test "quitting asks first, but only if work would be lost" {
   var untouched = lane_app([]), started = lane_app([])
   _ = type_keys(edit untouched, "q")
