@@ -1,7 +1,12 @@
 // Fits buildings to the sketches with f, from the keyboard.
+import random
+import ./answers { rearranged, solve }
 import ./app { App }
 import ./buildings { Building }
-import ./plan { Placement }
+import ./deal { BoxNumber, Level }
+import ./game { Game }
+import ./plan { Placement, Plan }
+import ./puzzle { Puzzle }
 import ./typing { go_to, press_at, set_out, status, type_keys }
 
 // Village 1's buildings. Its right order is A, C, B, D.
@@ -117,4 +122,103 @@ test "a fit that would share a lot is refused, even in a year when the building 
   before = copy app.game
   expect status(type_keys(edit app, "f")) == "You have the Shed on that lot in {year}."
   expect app.game == before
+}
+
+// The years that the ticket's words give a building, with those that keep its span unbroken.
+fn years_wanted(puzzle: Puzzle, building: Building) -> List<Int> {
+  shown = puzzle.shoebox.sketches.map(sketch => {
+    sketch.picture.any(stroke => stroke?.building == building)
+  })
+
+  List
+    .filled_by(shown.size, era => era)
+    .filter(era => shown[..era + 1].has(true) and shown[era..].has(true))
+}
+
+fn years_of(piece: Placement) -> List<Int> {
+  List.filled_by(piece.last - piece.first + 1, at => piece.first + at)
+}
+
+// Each street, lot and year that a building would take up.
+fn ground(piece: Placement, years: [Int]) -> Set<(Int, Int, Int)> {
+  var taken = Set<(Int, Int, Int)>()
+  for era in years {
+    for lot in piece.lot..piece.lot + piece.building.lots { taken.add((piece.street, lot, era)) }
+  }
+
+  taken
+}
+
+// Presses f, and compares what happens with that model.
+fn check_fit(edit app: App) {
+  before = copy app.game
+  building = before.building()
+  others = before.puzzle.plan.placements.filter(other => other.building != building)
+  wanted = years_wanted(before.puzzle, building)
+  app.press(:char('f'))
+
+  piece = before.puzzle.plan.find(building) else {
+    expect app.notice == some(:refused(:not_on_plan(building))) and app.game == before
+    return
+  }
+
+  if others.any(other => ground(other, years_of(other)).has_any(ground(piece, wanted))) {
+    expect app.notice is some(:refused(:lot_taken(_, _))) and app.game == before
+  } else if years_of(piece) == wanted {
+    expect app.notice is none and app.game == before
+  } else {
+    fitted = placed(app, building) else panic("a fit leaves it on the plan")
+    expect years_of(fitted) == wanted and (fitted.street, fitted.lot) == (piece.street, piece.lot)
+    expect app.game.puzzle.plan.placements.filter(other => other != fitted) == others
+    expect app.game.puzzle.shoebox == before.puzzle.shoebox and app.game.selected == before.selected
+    expect app.game.era == before.era or app.notice is some(:solved)
+
+    var undone = copy app.game
+    undone.undo()
+    expect undone == before
+  }
+}
+
+test "fits agree with a plain model, in any order and on any plan" {
+  set_time_limit(120s)
+  dealt = deal.new_puzzle(each(Level.all), 1)
+  count = dealt.shoebox.sketches.size
+  var rng = random.new(count)
+  for _ in 0..40 {
+    var order = List.filled_by(count, era => era), town = Plan.new()
+    rng.shuffle(edit order[1..])
+    for building in dealt.pieces {
+      (street, lot, first) = (rng.below(3), rng.between(0, 5 - building.lots), rng.below(count))
+      last = rng.between(first, count - 1)
+      town.place(Placement { building, street, lot, first, last }) catch _ {}
+    }
+
+    puzzle = Puzzle { ..dealt, shoebox: rearranged(dealt.shoebox, order), plan: town }
+    var app = App { level: :village, number: 1, game: Game.new(puzzle) }
+    for _ in dealt.pieces {
+      app.game.go_to_era(rng.below(count))
+      check_fit(edit app)
+      app.press(:down)
+    }
+  }
+}
+
+test "a box is solved by putting each piece in a right place for one year, and fitting it" (
+  number: BoxNumber,
+  seed: Int,
+) {
+  set_time_limit(120s)
+  solved = solve(:village, number)
+  var rng = random.new(seed), town = Plan.new()
+  for piece in solved.answers[rng.below(solved.answers.size)].placements {
+    town.place(only_in(piece, rng.between(piece.first, piece.last)))
+  }
+
+  var app = App { level: :village, number, game: Game.new(Puzzle { ..solved.puzzle, plan: town }) }
+  for _ in solved.puzzle.pieces {
+    check_fit(edit app)
+    app.press(:down)
+  }
+
+  expect app.game.puzzle.is_solved()
 }

@@ -88,7 +88,7 @@ test "the desk's other keys do nothing in the record, and q quits at once" {
   var app = record_of_village_1()
   _ = go_to(edit app, :bank, each(1900, 1933))
   before = copy app
-  for key in ["x", ">", "<", ",", ".", "h", "s", "a", "c", "\x7f", "\x1b[3~"] {
+  for key in ["x", "f", ">", "<", ",", ".", "h", "s", "a", "c", "\x7f", "\x1b[3~"] {
     _ = type_keys(edit app, key)
     expect app == before
   }

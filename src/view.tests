@@ -339,7 +339,24 @@ test "a solved century plays through once, and a key stops it" {
   expect type_keys(edit app, down).contains("Your Inn:") and not app.is_replaying()
 }
 
-const all_keys = [up, down, left, right, escape, "\r", "\t", " ", "<", ">", "x", "u", "h", "?", "q"]
+const all_keys = [
+  up,
+  down,
+  left,
+  right,
+  escape,
+  "\r",
+  "\t",
+  " ",
+  "<",
+  ">",
+  "f",
+  "x",
+  "u",
+  "h",
+  "?",
+  "q",
+]
 
 test "no keys lose a sketch or share a lot, and undo leads back to the start" (choices: List<u8>) {
   var app = lane_app([hotel])
