@@ -1,12 +1,10 @@
 // Solves a capital in the built program, PROGRAM, and times the keys of its record. Of the boxes
 // that can come up at random, this is among those whose searches take longest.
 import exec
-import net
 import settings
 import extra/tui
-import ./watching { read_to_end, wait_for }
+import ./watching { press, read_to_end, send, wait_for }
 
-// L, R, U and D stand for the arrows.
 const solution = [
   "RR<RR<RRR<",             // the order
   "RR\rRRR\r",              // the chapel
@@ -25,25 +23,6 @@ const solution = [
 
 const pieces = 12
 const years = [1900, 1914, 1928, 1942, 1957, 1971, 1985, 2000]
-const time_for_a_key = 500ms
-
-fn send(terminal: net.Conn, keys: Str) {
-  var codes = Text(keys)
-  for (name, code) in [("D", "\x1b[B"), ("L", "\x1b[D"), ("U", "\x1b[A"), ("R", "\x1b[C")] {
-    codes = codes.replace(name, code)
-  }
-
-  terminal.add(codes.bytes)
-}
-
-// Panics unless these keys, all together, show `text` within the time that one key may take.
-fn press(terminal: net.Conn, edit screen: tui.Pane, keys: Str, text: Str) {
-  start = Clock.monotonic()
-  send(terminal, keys)
-  wait_for(terminal, edit screen, text)
-  taken = Clock.monotonic() - start
-  if taken >= time_for_a_key { panic("it took {taken} to show {text}") }
-}
 
 fn main() {
   program = settings.program("PROGRAM") else panic("PROGRAM isn't set")
