@@ -1,7 +1,7 @@
 // What the sketches say about one building, whatever order they're in.
 import ./buildings { Building }
 import ./plan { Era, Lot, Placement, Plan, lots_per_street }
-import ./puzzle { is_right_answer, reproduces }
+import ./puzzle { Puzzle, is_right_answer, reproduces }
 import ./shoebox { Sketch, is_moved, is_order }
 import ./skyline { Picture, fills, seen_at, spot_count, stroke_at }
 
@@ -111,6 +111,16 @@ pub fn findings(sketches: [Sketch], building: Building) -> List<Finding> {
 
 // Returns the positions of the first and the last sketch that show the building, if any does.
 pub fn first_and_last_seen(sketches: [Sketch], building: Building) -> (Era, Era)? {
+  claim (result is not none) == is_ever_seen(sketches, building)
+  claim if result is some((first, last)) {
+    first <= last < sketches.size
+      and skyline.shows(sketches[first].picture, building)
+      and skyline.shows(sketches[last].picture, building)
+      and every era in 0..sketches.size {
+        if skyline.shows(sketches[era].picture, building) { first <= era <= last }
+      }
+  }
+
   first = try sketches.find_where(sketch => skyline.shows(sketch.picture, building))
   last = try sketches.find_last_where(sketch => skyline.shows(sketch.picture, building))
   (first, last)
@@ -297,5 +307,32 @@ pub proof fn one_lot_is_the_right_one(
 
   prove every other in 0..lots_per_street {
     could_be_on(sketches, building, other) == possible_lots(sketches, building).has(other)
+  }
+}
+
+// A right answer stays right if one building's span is cut down to its first and last sightings.
+pub proof fn a_fit_keeps_it_solved(before: Puzzle, fitted: Plan, was: Placement, now: Placement) {
+  spec sketches = before.shoebox.sketches
+
+  require before.plan.placements.has(was), fitted.placements.has(now)
+  require (now.building, now.street, now.lot) == (was.building, was.street, was.lot)
+  require every other: Placement {
+    other.building == was.building
+      or before.plan.placements.has(other) == fitted.placements.has(other)
+  }
+
+  require first_and_last_seen(sketches, was.building) == (now.first, now.last)
+
+  claim if before.is_solved() { Puzzle { ..before, plan: fitted }.is_solved() }
+
+  if before.is_solved() {
+    prove was.first <= now.first and now.last <= was.last
+    prove every era in 0..sketches.size {
+      every spot in 0..spot_count {
+        seen_at(fitted.placements, era, spot) == seen_at(before.plan.placements, era, spot)
+      }
+    } by {
+      skyline.unseen_years_can_go(before.plan, fitted, was, now, era, spot)
+    }
   }
 }

@@ -89,3 +89,23 @@ pub proof fn the_rest_are_behind(
       front.street < back.street
     }
 }
+
+// Taking years off a building's span changes nothing in a year where it stays, or wasn't seen.
+pub proof fn unseen_years_can_go(
+  town: Plan,
+  trimmed: Plan,
+  was: Placement,
+  now: Placement,
+  era: Era,
+  spot: Spot,
+) {
+  require town.placements.has(was), trimmed.placements.has(now)
+  require (now.building, now.street, now.lot) == (was.building, was.street, was.lot)
+  require was.first <= now.first, now.last <= was.last
+  require every other: Placement {
+    other.building == was.building or town.placements.has(other) == trimmed.placements.has(other)
+  }
+
+  require now.stands_in(era) or seen_at(town.placements, era, spot)?.building != was.building
+  claim seen_at(trimmed.placements, era, spot) == seen_at(town.placements, era, spot)
+}
