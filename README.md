@@ -95,6 +95,12 @@ The proofs are about calls that return. They don't rule out a panic, and they st
   dated sketch, share a lot or break a span, and then it changes nothing in the game. Undo restores
   the answer as it was before the last change, if there was one. A key that changes the plan never
   leaves you among the side-by-side sketches, where you couldn't see that.
+- **Fits.** After a fit, the building stands in every year whose sketch shows it, and its span begins
+  and ends with such a year. Its street and lot, the other buildings and the order stay as they were,
+  and if its years do too, there's no move to undo. A fit is refused just when the building isn't on
+  the plan or would share a lot, and then changes nothing. Once the order is right, every right answer
+  has the building standing in all of its fitted years, and a solved box stays solved. That only `f`
+  on the desk makes a fit, and what the screen shows afterward, are only tested.
 - **The record.** It's only open while the box is solved. On a dealt box, the truth that a reply is
   marked against, and the streets that are found possible for a building, are exact about every right
   answer that the box's pieces and years allow. So they're the same whichever one is yours, as are
@@ -117,6 +123,8 @@ The proofs are about calls that return. They don't rule out a panic, and they st
 - That the record is quick. A script times its keys on a capital, against a limit of half a second.
   Its searches have been run once on every box that can come up at random, from six answers to each,
   and none took more than 25 ms.
+- That fitting each piece solves a box, once the order and the places are right. Tests try random
+  villages, and a script does it on a capital, against the same half second.
 - That the game can be played without color: two skylines that differ never have the same characters.
   A test tries every way to fill a lot.
 - That a level and a number still deal the same box. 32 boxes are recorded.
