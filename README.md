@@ -63,59 +63,58 @@ ends in `~` if some right answer has the building on another street.
 The arrows, `u`, `n`, `?` and `q` work as on the desk.
 
 ## What's proved
-The proofs are about calls that return. They don't rule out a panic, and they stop short of the screen.
+The proofs cover the rules behind the screen, and don't rule out a panic. Which move each key makes is
+only tested, and so is all that's drawn: the pictures, where the marks go, the sentences and the scores.
+A right answer is any answer that reproduces every sketch.
 
 - **Judging.** An answer is accepted exactly when its skylines equal every sketch. The spots that are
-  listed as differences are exactly those that differ, and with no piece in hand, a sketch gets ✓ just
-  when the judge says that it matches. Where the marks are drawn, and the score, are only tested.
-- **Ticks.** If every year gets ✓, the box is solved, or the piece in hand can be put down, and that
-  solves it. A year gets `!` just when the piece in hand would share a lot with another building in
-  that year. That the timeline and the skyline's title show these marks is only tested.
+  listed as differences are exactly those that differ. With no piece in hand, a year gets ✓ just when
+  its skyline equals its sketch.
+- **Ticks.** If every year gets ✓, the box is solved, or putting down the piece in hand solves it. A
+  year gets `!` just when the piece in hand would share a lot with another building in that year.
 - **The view.** A building shows wherever it stands, unless one on a nearer street covers that spot,
-  and there's sky only where none stands. A building is only drawn above its own lots. Its shape
-  there is only tested.
+  and there's sky only where none stands. A building only shows above its own lots.
 - **The plan.** A building has one place and one unbroken span, and no two are on a lot at the same
   time. A placement is refused only if it would share a lot. Placing or removing a building leaves
   the others as they were, and adds no other.
 - **Hidden buildings.** If any right answer has a building standing in a sketch, its caption there is
-  "in view" or "may be hidden". It's found absent just when it isn't seen, and there's open sky in its
-  way on every lot that the sketches allow. That the screen shows the caption for the right sketch
-  and building is only tested.
+  "in view" or "may be hidden". It's found absent just when the sketch doesn't show it, and has open
+  sky where some of it would be, on whichever lot it could have stood.
 - **Boxes.** Every box that's dealt can be solved with its own pieces. It has just one order in which
-  no building goes up twice, every right answer has that order, and it isn't dealt in it. The dealer
-  searches until a history passes its checks, which run on every deal. What's proved is that those
-  checks are enough, and not that the search ends.
-- **Hints.** There's a hint just when the answer is wrong. On a dealt box, after any keys, the mistake
-  that it names is one that the player's answer has and no right answer has, and it's about the order
-  until that's right. The sentence that puts it into words is only tested.
+  no building goes up twice. Every right answer has that order, and the box is dealt in another. The
+  dealer tries histories until one passes its checks. It's proved that those checks are enough, but
+  not that the dealer ever finds one.
+- **Hints.** There's a hint just when your answer is wrong. It names a mistake that your answer has and
+  no right answer has, and it's about the order until that's right.
 - **Moves.** No move or undo loses or repeats a sketch or a piece, or moves the dated sketch. The year,
-  the selection and every span stay inside the box. A move changes no building but the one that's
-  selected or in hand, unless it's one of the record's swaps, and carrying a piece keeps its span.
-  Moving a sketch, putting a piece down or changing a span is refused only if it would shift the
-  dated sketch, share a lot or break a span, and then it changes nothing in the game. Undo restores
-  the answer as it was before the last change, if there was one. A key that changes the plan never
-  leaves you among the side-by-side sketches, where you couldn't see that.
-- **Fits.** After a fit, the building stands in every year whose sketch shows it, and its span begins
-  and ends with such a year. Its street and lot, the other buildings and the order stay as they were,
-  and if its years do too, there's no move to undo. A fit is refused just when the building isn't on
-  the plan or would share a lot, and then changes nothing. Once the order is right, every right answer
-  has the building standing in all of its fitted years, and a solved box stays solved. That only `f`
-  on the desk makes a fit, and what the screen shows afterward, are only tested.
-- **The record.** It's only open while the box is solved. On a dealt box, the truth that a reply is
-  marked against, and the streets that are found possible for a building, are exact about every right
-  answer that the box's pieces and years allow. So they're the same whichever one is yours, as are
-  the questions. The signs and sentences that show them are only tested.
-- **Replies.** A question takes the first reply to it and no other, and other years take none. No
-  key changes or loses a reply, except by opening a new box. Adding up the score is only tested.
-- **Swaps.** A swap leaves a dealt box solved, with the record open on the same year and building.
-  The search for one finds an answer just when some right answer has the building on another street,
-  or has that year the other way. It takes the next possible street, and no such answer changes fewer
-  buildings, then moves fewer, and then adds or drops fewer years. That Enter and Space ask for the
-  selected building and year, when they refuse, and the number that they report are only tested.
+  the selection and every span stay inside the box. Apart from a swap in the record, a move changes no
+  building but the one that's selected or in hand. Carrying a piece keeps its span.
+- **Refusals.** Moving a sketch, putting a piece down, and stretching or trimming a span are refused
+  only if they would shift the dated sketch, share a lot or break a span. A move that's refused
+  changes nothing.
+- **Undo.** It restores your answer as it was before the last change. If that changes the plan, you're
+  never left among the side-by-side sketches, where you couldn't see it.
+- **Fits.** After a fit, the building stands from the first sketch that shows it to the last, and
+  nothing else in your answer has changed. A fit is one move, or none if the years already fit. It's
+  refused just when the building isn't on the plan or would share a lot. A solved box stays solved.
+  Once the order is right, every right answer has the building standing in all of its fitted years,
+  though some may have it standing longer, hidden.
+- **The record.** It's only open while the box is solved. It finds that a building stood in a year if
+  every right answer says so, that it was absent if none does, and otherwise that you can't tell. It
+  finds a street possible just when some right answer has the building there. Those findings, and the
+  questions, are the same whichever right answer is yours.
+- **Replies.** A question takes the first reply to it and no other, and other years take none. No key
+  changes or loses a reply, except by opening a new box. Marking it right or wrong is only tested.
+- **Swaps.** A swap leaves the box solved, with the record open on the same year and building. The
+  search for one succeeds just when some right answer has the building on another street, or has that
+  year the other way. For a street, it takes the next possible one. Of the right answers with that
+  street or that year, it finds the one that changes the fewest buildings, then moves the fewest, and
+  then adds or drops the fewest years. That your plan then becomes the answer that was found is only
+  tested, as is when a swap is refused.
 - **A small window.** No key that's pressed at "Enlarge the window." changes your answer, the year, the
-  selection, a piece in hand or a hint, and there `q` never quits an unsolved box with moves unless
-  you then answer `y`. Which sizes get that message, that an open dialog waits, and that `q` asks
-  about a half-answered record are only tested.
+  selection, a piece in hand or a hint. There `q` never quits with unfinished work unless you then
+  answer `y`. What counts as unfinished work, which sizes get that message, and that an open dialog
+  waits are only tested.
 
 ## What's only tested
 - The words. Tests find every right answer to some dealt boxes by trial, read the hints, the captions
@@ -123,8 +122,10 @@ The proofs are about calls that return. They don't rule out a panic, and they st
 - That the record is quick. A script times its keys on a capital, against a limit of half a second.
   Its searches have been run once on every box that can come up at random, from six answers to each,
   and none took more than 25 ms.
-- That fitting each piece solves a box, once the order and the places are right. Tests try random
-  villages, and a script does it on a capital, against the same half second.
+- That fitting each piece solves a box, once the order and the places are right and each piece was put
+  down in a year when it stood. Tests try random villages, and a script does it on a capital, against
+  the same half second. Two buildings that share a lot and have each other's years block each other's
+  fits, until you take one off the plan.
 - That the game can be played without color: two skylines that differ never have the same characters.
   A test tries every way to fill a lot.
 - That a level and a number still deal the same box. 32 boxes are recorded.
