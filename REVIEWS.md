@@ -37,3 +37,38 @@ Each of these is as NOTES.md says, but could trouble a player.
    brings the years back. Should `f` leave them?
 4. **Ctrl-C loses a game without asking,** and prints nothing. So a player who didn't note a random
    box's number can't even deal it again. Should it print the level and the number?
+
+## 2027-01-07, a second look
+I found no bug. The four cases above are still open.
+
+### What I tried
+- Hints, swaps and the status line's story, in the built program, against a new model that reads the
+  sketches off the screen and searches for right answers by itself. That came to 800 games, 200 of each
+  level. Over 37,000 hints, of all six kinds, were true of every right answer, named a mistake in mine,
+  and turned to the right sketch and building. About 6,800 swaps each put a nearest right answer on the
+  plan and counted the changed buildings rightly, and 13,000 more were rightly refused. About 34,000
+  stories had the right years, and "(or hidden?)" just where it belongs.
+- The replay: its pace, solving twice, stopping it, and shrinking the window or opening a new box
+  during it.
+- A capital's gallery and list of buildings at each height from 24 to 45 rows. Shrinking the window
+  and enlarging it again in the record, the gallery and each dialog, and with a hint or a piece in hand.
+- `n` over unfinished work, keys and a resize during a deal, and 60 random capitals in a row. The
+  slowest took 0.3 seconds, and the 15 that I started again by number opened on the same screen.
+- 31 kinds of key sequence, such as the keypad, function keys, Ctrl, Alt and mouse reports. An arrow
+  that arrives in two parts. Starting with six other values of TERM, and with LANG=C.
+
+### For the owner to decide
+These are small, and none loses work. For the first two, sort village 1 as A, C, B, D. Put the Bank at
+middle 2-3, the Flats at middle 1 and the Shed at middle 4 for 1900 to 2000, and the Theater at front
+3-4 for 1900 to 1966. Last, put the Works at front 1-2 for 1966 to 2000, which solves it.
+
+1. **The key that stops the replay also makes its move,** in whichever year the replay has reached.
+   Press Space at once, as one might to skip it. The Works now stand from 1900, and the box is unsolved.
+   `u` puts that right. Should Space and Enter only stop the replay?
+2. **A hint can offer a choice that the caption beside it rules out.** After that Space, press `h`. It
+   says "In sketch A, the Works stood behind the Flats, or not at all.", while their caption is "not
+   there". That's true, but a player who moves them to back 1-2 is then told "Sketch A has open sky
+   where you have the Works." Of the 1,661 "or not at all" hints that I saw, 1,117 were beside "not
+   there". Should the hint name the open sky first?
+3. **The help says "Press any key.", but some keys don't close it,** such as Shift-Tab, Shift-→ and
+   Ctrl-L. On the desk, Alt and a key act as the key alone, so Alt-Backspace takes a building off the plan.
