@@ -8,17 +8,7 @@ import ./game { Game }
 import ./plan { Placement, Plan }
 import ./puzzle { Puzzle }
 import ./typing { go_to, press_at, set_out, status, type_keys }
-
-// Village 1's buildings. Its right order is A, C, B, D.
-const bank = Placement { building: :bank, street: 1, lot: 1, first: 0, last: 3 }
-const flats = Placement { building: :flats, street: 1, lot: 0, first: 0, last: 3 }
-const shed = Placement { building: :shed, street: 1, lot: 3, first: 0, last: 3 }
-const theater = Placement { building: :theater, street: 0, lot: 2, first: 0, last: 2 }
-const works = Placement { building: :works, street: 0, lot: 0, first: 2, last: 3 }
-
-fn only_in(piece: Placement, era: Size) -> Placement {
-  Placement { ..piece, first: era, last: era }
-}
+import ./village { bank, flats, only_in, shed, theater, works }
 
 fn placed(app: App, building: Building) -> Placement? { app.game.puzzle.plan.find(building) }
 

@@ -11,6 +11,7 @@ import ./record
 import ./typing {
   down, escape, go_to, left, press_at, right, set_out, status, status_row, type_keys, up,
 }
+import ./village { bank, flats, theater, works }
 
 fn played(level: Level, number: BoxNumber, letters: Str, answer: [Placement]) -> App {
   app = set_out(level, number, letters, answer)
@@ -18,11 +19,7 @@ fn played(level: Level, number: BoxNumber, letters: Str, answer: [Placement]) ->
   app
 }
 
-const bank = Placement { building: :bank, street: 1, lot: 1, first: 0, last: 3 }
-const flats = Placement { building: :flats, street: 1, lot: 0, first: 0, last: 3 }
-const shed = Placement { building: :shed, street: 1, lot: 3, first: 3, last: 3 }
-const theater = Placement { building: :theater, street: 0, lot: 2, first: 0, last: 2 }
-const works = Placement { building: :works, street: 0, lot: 0, first: 2, last: 3 }
+const shed = village.only_in(village.shed, 3)
 
 fn solved_village_1() -> App {
   played(:village, 1, "ACBD", [bank, flats, shed, theater, works])
