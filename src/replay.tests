@@ -1,0 +1,56 @@
+// Presses the first keys after a box is solved, while its century plays through and afterward.
+import extra/term_ui as ui
+import ./app { App }
+import ./typing { render, resize_and_type, set_out, status, type_keys }
+import ./village { bank, flats, only_in, shed, theater, works }
+
+// Its last move stretches the works from 1966 to 2000.
+fn just_solved() -> App {
+  app = set_out(:village, 1, "ACBD", [bank, flats, shed, theater, works])
+  expect app.is_replaying()
+  app
+}
+
+test "a key that would make a move only stops the replay, in whichever year that has reached" {
+  (beats, year) = each((0, 1900), (1, 1933), (5, 2000))
+  key = each(" ", "\r", "x", "\x1b[3~", "\x7f", "f", "<", ">", ",", ".")
+  var app = just_solved(), session = ui.Session.new((80, 24))
+  for _ in 0..beats {
+    _ = render(edit session, edit app)
+    session.advance(900ms)
+  }
+
+  expect render(edit session, edit app).contains("Your plan for {year}")
+  before = copy app.game
+  screen = resize_and_type(edit session, edit app, (80, 24), key)
+  expect status(screen) == "Your Works: built 1933-1966, still standing in 2000."
+  expect screen.contains("Solved!") and app.game == before
+
+  session.advance(5s)
+  expect render(edit session, edit app) == screen
+}
+
+test "stopping the replay is no move, so u takes back the one that solved the box" {
+  var app = just_solved()
+  _ = type_keys(edit app, each(" u", "u"))
+  expect app.game.puzzle.plan.find(:works) == only_in(works, 2) and not app.game.puzzle.is_solved()
+}
+
+test "the next press works as usual" {
+  var app = just_solved()
+  expect status(type_keys(edit app, "  "))
+    == "Your Works: already up in 1900, still standing in 2000."
+}
+
+test "other keys act at once" {
+  var app = just_solved()
+  (key, text) = each(
+    ("r", "0 right, 0 wrong, 4 left"),
+    ("\t", "► Sketch A"),
+    ("?", "Press any key."),
+    ("n", "Open a new box"),
+    (typing.right, "Your plan for 1933"),
+    (typing.down, "Your Bank:"),
+  )
+  expect type_keys(edit app, key).contains(text) and not app.is_replaying()
+}
