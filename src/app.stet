@@ -44,12 +44,27 @@ pub fn App.has_unfinished_work(self) -> Bool {
   (@game.has_moves() and not @game.puzzle.is_solved()) or @record.is_unfinished(@game.puzzle)
 }
 
+// The box has been solved, and the player hasn't pressed a key at the game since. A window that's
+// too small may have opened the quit question meanwhile.
+spec fn App.is_fresh_win(self) -> Bool {
+  @notice is some(:solved)
+    and @screen is :desk
+    and @game.held is none
+    and @dialog is none | some(:quit)
+}
+
 pub fn App.press(edit self, key: Key) {
   claim if @notice is some(:refused(_)) { @game == old @game }
   claim if @notice is some(:solved) { @game.puzzle.is_solved() }
   claim if is_in_play(old @game.puzzle) { is_in_play(@game.puzzle) }
   claim if is_in_play(old @game.puzzle) and @notice is some(:hint(hint)) {
     hint.is_true(@game.puzzle)
+  }
+
+  // The first key after a win never changes the answer or picks up a piece, unless it's u.
+  claim if @game.puzzle.is_solved() and not (old @game.puzzle).is_solved() { @is_fresh_win() }
+  claim if (old self).is_fresh_win() and key is not :char('u') {
+    @game.puzzle == old @game.puzzle and @game.held is none
   }
 
   // The gallery doesn't show the plan, so a key that changes it ends on the desk, unless it was
@@ -92,6 +107,7 @@ pub fn App.press(edit self, key: Key) {
 // While the window is too small to show the game, all that a player can do is quit.
 pub fn App.press_while_too_small(edit self, key: Key, mods: Mods) {
   claim self == App { ..old self, dialog: @dialog, has_quit: @has_quit }
+  claim if (old self).is_fresh_win() { @is_fresh_win() }
 
   // Work is only lost by answering y to the question.
   claim if @has_quit and not old @has_quit and @has_unfinished_work() {
@@ -114,9 +130,16 @@ pub fn App.is_replaying(self) -> Bool {
   @notice is some(:solved) and @game.era < @game.puzzle.shoebox.last_era()
 }
 
-pub fn App.advance_replay(edit self) { @game.go_to_era(@game.era + 1) }
+pub fn App.advance_replay(edit self) {
+  claim @game.puzzle == old @game.puzzle and @is_fresh_win() == (old self).is_fresh_win()
+
+  @game.go_to_era(@game.era + 1)
+}
 
 fn App.dispatch(edit self, key: Key) {
+  // A key that changes the answer leaves nothing in hand, and no dialog open.
+  claim @game.puzzle == old @game.puzzle or (@game.held is none and @dialog is none)
+
   if @dialog is some(dialog) { return @press_in_dialog(dialog, key) }
   match key {
     :char('q') => @ask_or_quit()
