@@ -30,6 +30,7 @@
 14. Each question is scored once.
 15. After a fit, the building stands in every year whose sketch shows it.
 16. A fit changes nothing in my answer but the selected building's years.
+17. The first key after I solve a box never changes my answer or picks up a piece, unless it's `u`.
 
 ## Other rules
 - The dated view is the oldest, of 1900.
@@ -57,6 +58,9 @@
 - A box is never dealt in the right order.
 - A hint is about the order until that's right, and only says what the sketches show. Hints are free.
 - Solving a box plays its century through once. The answer can still be changed afterward.
+- While the status line says "Your answer reproduces every sketch", during the replay or after it,
+  Space, Enter, `x`, Delete, Backspace, `f` and the keys that move a sketch only stop the replay and
+  bring back the selected building's story. That's no move to undo. Other keys act at once.
 - Only a solved box has a record. `r` is refused before that, and does nothing with a piece in hand.
 - The record is the desk with another timeline, so the plan above it is still my own answer. Leaving
   it always leads to the desk, even if it was opened from the gallery.

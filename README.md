@@ -38,6 +38,9 @@ the game waits, and you can only quit.
 | `r` | Open the record of a solved box |
 | `n` `?` `q` | New box, help, quit |
 
+Solving a box replays its century. If your next key would change the answer or pick up a building, it
+only stops the replay, though `u` undoes as usual.
+
 ## The record
 Most boxes have several right answers. Once yours is one of them, the record asks what they all agree
 on. Each year in which a building may be hidden is a question, `?`, which you answer once. A place
@@ -94,6 +97,8 @@ A right answer is any answer that reproduces every sketch.
   changes nothing.
 - **Undo.** It restores your answer as it was before the last change. If that changes the plan, you're
   never left among the side-by-side sketches, where you couldn't see it.
+- **A win.** The first key after you solve a box never changes your answer or picks up a piece, unless
+  it's `u`. That other keys still act at once is only tested.
 - **Fits.** After a fit, the building stands from the first sketch that shows it to the last, and
   nothing else in your answer has changed. A fit is one move, or none if the years already fit. It's
   refused just when the building isn't on the plan or would share a lot. A solved box stays solved.

@@ -94,14 +94,23 @@ pub fn App.press(edit self, key: Key) {
   }
 
   (was_solved, plan_before) = (@game.puzzle.is_solved(), @game.puzzle.plan)
+  only_stops_replay = @notice is some(:solved) and @dialog is none and is_move(key)
   @notice = none
-  @dispatch(key) catch reason { @notice = :refused(reason) }
+  if not only_stops_replay {
+    @dispatch(key) catch reason { @notice = :refused(reason) }
+  }
+
   if @screen is :gallery and @game.puzzle.plan != plan_before { @screen = :desk }
   if @screen is :record and not @game.puzzle.is_solved() { @screen = :desk }
   if @game.puzzle.is_solved() and not was_solved {
     (@notice, @screen) = (:solved, :desk)
     @game.go_to_era(0)
   }
+}
+
+// The keys that change the answer or pick up a piece on the desk, apart from undo.
+fn is_move(key: Key) -> Bool {
+  key is :enter | :delete | :backspace | :char(' ' | 'x' | 'f' | '<' | ',' | '>' | '.')
 }
 
 // While the window is too small to show the game, all that a player can do is quit.

@@ -1,7 +1,7 @@
 // Presses the first keys after a box is solved, while its century plays through and afterward.
 import extra/term_ui as ui
 import ./app { App }
-import ./typing { render, resize_and_type, set_out, status, type_keys }
+import ./typing { down, press_at, render, resize_and_type, right, set_out, status, type_keys }
 import ./village { bank, flats, only_in, shed, theater, works }
 
 // Its last move stretches the works from 1966 to 2000.
@@ -49,8 +49,28 @@ test "other keys act at once" {
     ("\t", "► Sketch A"),
     ("?", "Press any key."),
     ("n", "Open a new box"),
-    (typing.right, "Your plan for 1933"),
-    (typing.down, "Your Bank:"),
+    (right, "Your plan for 1933"),
+    (down, "Your Bank:"),
   )
   expect type_keys(edit app, key).contains(text) and not app.is_replaying()
+}
+
+test "a win by a fit, a sort in the gallery or an undo is kept in the same way" {
+  (letters, piece, keys) =
+    each(("ACBD", only_in(works, 3), "f"), ("ACDB", works, "\t<"), ("ACBD", works, "xxu"))
+  var app = set_out(:village, 1, letters, [bank, flats, shed, theater, piece])
+  _ = type_keys(edit app, keys)
+  expect app.is_replaying()
+  before = copy app.game
+  _ = type_keys(edit app, each(" ", "\r", "x"))
+  expect app.game == before and app.notice is none
+}
+
+test "Space still closes a quit question that was opened over the win in a small window" {
+  var app = just_solved()
+  _ = press_at(edit app, :bank, 1966, "rsrxu")
+  expect type_keys(edit app, "q", (60, 20)).contains("Your work isn't saved.")
+  expect app.notice is some(:solved)
+  _ = type_keys(edit app, " ")
+  expect app.dialog is none and app.game.puzzle.is_solved()
 }

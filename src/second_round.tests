@@ -51,8 +51,8 @@ test "the record is refused until the box is solved" {
 
 test "with a piece in hand, r does nothing" {
   var app = if each(true, false) { solved_village_1() } else { App.new(:village, 1) }
-  holding = type_keys(edit app, "\r")
-  expect type_keys(edit app, "r") == holding
+  holding = type_keys(edit app, "{down}\r")
+  expect app.game.held is not none and type_keys(edit app, "r") == holding
 }
 
 test "solving a box offers its record, which has a question for each year that may be hidden" {

@@ -19,6 +19,7 @@ test "a box is solved from the keyboard" {
 
   solved = type_keys(edit app, "{down}{left}{left}\r{right.repeat(4)}\r{left} ")  // the silo
   expect solved.contains("4 of 4 match") and solved.contains("Solved!")
+  expect type_keys(edit app, "x").contains("Solved!")  // This only stops the replay.
   expect not type_keys(edit app, "x").contains("Solved")
   expect type_keys(edit app, "u").contains("Solved!")
 }
@@ -334,7 +335,7 @@ test "a solved century plays through once, and a key stops it" {
   }
 
   expect eras == [0, 1, 2, 3, 3, 3]
-  _ = type_keys(edit app, "xu")
+  _ = type_keys(edit app, "xxu")
   expect app.is_replaying()
   expect type_keys(edit app, down).contains("Your Inn:") and not app.is_replaying()
 }
