@@ -10,7 +10,8 @@ import ./plan { Placement, Plan }
 import ./puzzle { Puzzle }
 import ./shoebox { Shoebox }
 import ./skyline { Picture }
-import ./typing { type_keys }
+import ./typing { press_at, set_out, status, type_keys }
+import ./village { bank, flats, only_in, shed, theater, works }
 
 const status_row = 22
 const punctuation = ascii_set(",.")
@@ -152,6 +153,22 @@ test "each kind of hint is true of every right answer" {
 test "so are the hints for any small box" (number: deal.BoxNumber, seed: Int) {
   set_time_limit(120s)
   _ = check_hints(solve(:village, number), seed, 8)
+}
+
+test "a building that's not there is said to be over open sky, even where it hides another" {
+  var app = set_out(:village, 1, "ACBD", [bank, flats, shed, theater, works])
+  screen = type_keys(edit app, "  h")
+  expect status(screen) == "Sketch A has open sky where you have the Works."
+  expect screen.contains("not there") and (app.game.building(), app.game.era) == (:works, 0)
+}
+
+test "a building that may be hidden is still offered a farther street" {
+  streets = [(flats, 2), (works, 1), (theater, 1), (bank, 0)]
+  town = streets.map(((piece, street)) => Placement { ..only_in(piece, 2), street })
+  var app = set_out(:village, 1, "ACBD", town)
+  screen = press_at(edit app, :bank, 1966, "h")
+  expect status(screen) == "In sketch B, the Bank stood behind the Works, or not at all."
+  expect screen.contains("may be hidden")
 }
 
 // Returns what the desk and the gallery each say of the selected building in the current sketch.
