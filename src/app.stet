@@ -61,6 +61,12 @@ pub fn App.press(edit self, key: Key) {
     hint.is_true(@game.puzzle)
   }
 
+  // The caption that's shown beside a hint is the one for its building and sketch.
+  claim if is_in_play(old @game.puzzle) and @notice is some(:hint(hint)) {
+    (@game.building(), @game.era) == (hint.building, hint.era)
+      and hint.agrees_with_caption(@game.puzzle)
+  }
+
   // The first key after a win never changes the answer or picks up a piece, unless it's u.
   claim if @game.puzzle.is_solved() and not (old @game.puzzle).is_solved() { @is_fresh_win() }
   claim if (old self).is_fresh_win() and key is not :char('u') {

@@ -1,10 +1,10 @@
 // What it means for a box to be solvable without guessing. Nothing here runs.
 import ./buildings { Building }
 import ./evidence { findings, has_one_lot, leaves_gap }
-import ./plan { Plan }
+import ./plan { Placement, Plan }
 import ./puzzle { is_right_answer }
 import ./shoebox { Sketch, is_moved, is_order }
-import ./skyline
+import ./skyline { Spot }
 
 // The answer uses only these pieces, and only the years of the sketches, so a player can give it.
 pub spec fn can_be_given(answer: Plan, pieces: [Building], sketch_count: Int) -> Bool {
@@ -139,6 +139,35 @@ pub proof fn what_is_seen_is_a_piece(
     at < sketches.size,
     skyline.shows(sketches[at].picture, building)
   claim pieces.has(building)
+}
+
+// Open sky anywhere over a piece's lot is enough for it to be found absent.
+pub proof fn open_sky_means_absent(
+  sketches: [Sketch],
+  pieces: [Building],
+  at: Size,
+  piece: Placement,
+  spot: Spot,
+) {
+  require is_fair(sketches, pieces), pieces.has(piece.building), at < sketches.size
+  require evidence.possible_lots(sketches, piece.building).has(piece.lot)
+  require sketches[at].picture[spot] is none,
+    skyline.stroke_at(piece.building, piece.lot, spot) is not none
+  claim findings(sketches, piece.building)[at] is :absent
+
+  prove every order: List<Int> {
+    every answer: Plan {
+      if is_right_answer(sketches, order, answer) {
+        findings(sketches, piece.building)[at] is :absent
+      }
+    }
+  } by {
+    evidence.one_lot_is_the_right_one(sketches, order, answer, piece.building, piece.lot)
+    spec era = order.find(at) else 0
+    prove order[era] == at
+    evidence.findings_are_true(sketches, order, answer, piece.building, era)
+    prove not answer.has_standing(piece.building, era)
+  }
 }
 
 // It doesn't matter how the pieces are listed.

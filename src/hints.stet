@@ -77,11 +77,24 @@ pub spec fn Hint.is_true(self, puzzle: Puzzle) -> Bool {
   }
 }
 
+// The hint says the same as the caption for its building and sketch, so it offers no choice that
+// the caption rules out. A building's lot is the same in every sketch, whatever that one shows.
+pub spec fn Hint.agrees_with_caption(self, puzzle: Puzzle) -> Bool {
+  found = evidence.findings(puzzle.shoebox.sketches, @building).get(@era)
+  match @mistake {
+    :out_of_order(_) | :over_open_sky => found is some(:absent)
+    :left_out | :in_front_of(_) => found is some(:seen)
+    :in_place_of(_) => found is some(:unknown)
+    :wrong_lot => true
+  }
+}
+
 // The order comes first, since spans depend on it. After that, the era that the player is looking
 // at comes before the others. Returns none if the answer is right.
 pub fn find(puzzle: Puzzle, current: Era) -> Hint? {
   claim (result is none) == puzzle.is_solved()
   claim if is_in_play(puzzle) and result is some(hint) { hint.is_true(puzzle) }
+  claim if is_in_play(puzzle) and result is some(hint) { hint.agrees_with_caption(puzzle) }
   claim if is_in_play(puzzle) and result is some(hint) {
     hint.era < puzzle.shoebox.sketches.size and puzzle.pieces.has(hint.building)
   }
@@ -98,6 +111,7 @@ pub fn find(puzzle: Puzzle, current: Era) -> Hint? {
     drawn = skyline.draw(puzzle.plan.placements, era)
     if differences(sketches[era].picture, drawn).first() is some(spot) {
       proof spot_hints_are_true(puzzle, era, spot)
+      proof spot_hints_agree_with_captions(puzzle, era, spot)
       return spot_hint(puzzle, era, spot)
     }
   }
@@ -109,6 +123,7 @@ fn order_hint(puzzle: Puzzle) -> Hint? {
   claim (result is none) == is_in_order(puzzle)
   claim if result is some(hint) {
     hint.is_true(puzzle)
+      and hint.agrees_with_caption(puzzle)
       and hint.era < puzzle.shoebox.sketches.size
       and puzzle.pieces.has(hint.building)
   }

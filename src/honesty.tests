@@ -92,6 +92,14 @@ fn is_true(said: Sentence, sorted: Shoebox, own: Plan, answer: Plan) -> Bool {
   }
 }
 
+// The captions that leave room for all that a sentence says or offers of its building.
+fn captions_that_allow(said: Sentence) -> List<Str> {
+  if said.form.contains("or not at all") { return ["may be hidden"] }
+  if said.form.contains("open sky") { return ["not there"] }
+  if said.form.starts_with("Sketch X shows") { return ["in view"] }
+  ["in view", "not there", "may be hidden"]
+}
+
 // Returns a right answer with a few changes, since most kinds of hint need one that's nearly right.
 fn nearly_right(edit rng: Rng, solved: Solved) -> Plan {
   var plan = solved.answers[rng.below(solved.answers.size)]
@@ -124,7 +132,8 @@ fn check_hints(solved: Solved, seed: Int, trials: Size) -> Set<Text> {
     shoebox = rearranged(sorted, order)
     played = Puzzle { ..solved.puzzle, shoebox, plan: nearly_right(edit rng, solved) }
     var app = open(played, rng.below(order.size))
-    line = Text(type_keys(edit app, "h").lines()[status_row])
+    screen = type_keys(edit app, "h")
+    line = screen.lines()[status_row]
     if played.is_solved() {
       expect line.starts_with("Your ")
       continue
@@ -134,6 +143,8 @@ fn check_hints(solved: Solved, seed: Int, trials: Size) -> Set<Text> {
     expect solved.answers.all(answer => is_true(said, sorted, played.plan, answer))
     expect said.form.contains("between") == not order.is_sorted()
     expect app.game.building() == said.buildings[0]
+    expect captions_that_allow(said)
+      .any(caption => screen.lines()[status_row - 1].contains(caption))
     forms.add(said.form)
   }
 

@@ -133,3 +133,17 @@ proof fn spot_hints_are_true(puzzle: Puzzle, era: Era, spot: Spot) {
     }
   }
 }
+
+proof fn spot_hints_agree_with_captions(puzzle: Puzzle, era: Era, spot: Spot) {
+  require differs(puzzle, era, spot)
+  claim if is_in_play(puzzle) { spot_hint(puzzle, era, spot).agrees_with_caption(puzzle) }
+
+  spec sketches = puzzle.shoebox.sketches
+  if is_in_play(puzzle)
+      and sketches[era].picture[spot] is none
+      and skyline.seen_at(puzzle.plan.placements, era, spot) is some(drawn)
+      and puzzle.plan.find(drawn.building) is some(piece)
+      and not is_on_wrong_lot(puzzle, drawn.building) {
+    fairness.open_sky_means_absent(sketches, puzzle.pieces, era, piece, spot)
+  }
+}
