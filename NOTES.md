@@ -31,6 +31,7 @@
 15. After a fit, the building stands in every year whose sketch shows it.
 16. A fit changes nothing in my answer but the selected building's years.
 17. The first key after I solve a box never changes my answer or picks up a piece, unless it's `u`.
+18. A hint never offers a choice that the caption beside it rules out.
 
 ## Other rules
 - The dated view is the oldest, of 1900.
@@ -57,6 +58,8 @@
 - Every building in a box shows in some sketch, and at least one is hidden between two sightings.
 - A box is never dealt in the right order.
 - A hint is about the order until that's right, and only says what the sketches show. Hints are free.
+- A hint only says "behind the Flats, or not at all" of a building that "may be hidden". If its
+  caption is "not there", it says that the sketch has open sky where I have it.
 - Solving a box plays its century through once. The answer can still be changed afterward.
 - While the status line says "Your answer reproduces every sketch", during the replay or after it,
   Space, Enter, `x`, Delete, Backspace, `f` and the keys that move a sketch only stop the replay and

@@ -88,7 +88,9 @@ A right answer is any answer that reproduces every sketch.
   dealer tries histories until one passes its checks. It's proved that those checks are enough, but
   not that the dealer ever finds one.
 - **Hints.** There's a hint just when your answer is wrong. It names a mistake that your answer has and
-  no right answer has, and it's about the order until that's right.
+  no right answer has, and it's about the order until that's right. It agrees with the caption beside
+  it, so "behind another, or not at all" is only offered for a building that may be hidden, and open
+  sky is only named for one that's not there.
 - **Moves.** No move or undo loses or repeats a sketch or a piece, or moves the dated sketch. The year,
   the selection and every span stay inside the box. Apart from a swap in the record, a move changes no
   building but the one that's selected or in hand. Carrying a piece keeps its span.

@@ -18,7 +18,7 @@ pub type Mistake =
   | left_out
   | over_open_sky
   // The building hides another that the sketch shows there. If the sketch shows both, it has to go
-  // behind. Otherwise it may have been behind, or absent.
+  // behind. If it may be hidden, it was either behind or absent.
   | in_front_of(Building)
   | in_place_of(Building)
 
@@ -144,8 +144,7 @@ fn is_on_wrong_lot(puzzle: Puzzle, building: Building) -> Bool {
 
 // Explains a spot at which the answer differs from the sketch.
 fn spot_hint(puzzle: Puzzle, era: Era, spot: Spot) -> Hint {
-  sketch = puzzle.shoebox.sketches[era].picture
-  wanted = sketch[spot]?.building
+  wanted = puzzle.shoebox.sketches[era].picture[spot]?.building
   if wanted is some(building) {
     if is_on_wrong_lot(puzzle, building) { return Hint { building, era, mistake: :wrong_lot } }
     is_standing = puzzle.plan.find(building) is some(piece) and piece.stands_in(era)
@@ -154,11 +153,12 @@ fn spot_hint(puzzle: Puzzle, era: Era, spot: Spot) -> Hint {
 
   building = skyline.seen_at(puzzle.plan.placements, era, spot)?.building
     else panic("the sketch has sky or a building that's in place, so something else is drawn there")
-  mistake: Mistake = match wanted {
+  finding = evidence.findings(puzzle.shoebox.sketches, building)[era]
+  mistake: Mistake = match (wanted, finding) {
     _ if is_on_wrong_lot(puzzle, building) => :wrong_lot
-    none => :over_open_sky
-    some(hidden) if skyline.shows(sketch, building) => :in_front_of(hidden)
-    some(hidden) => :in_place_of(hidden)
+    (none, _) | (_, :absent) => :over_open_sky
+    (some(hidden), :seen) => :in_front_of(hidden)
+    (some(hidden), :unknown) => :in_place_of(hidden)
   }
 
   Hint { building, era, mistake }
