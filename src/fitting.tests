@@ -7,7 +7,7 @@ import ./deal { BoxNumber, Level }
 import ./game { Game }
 import ./plan { Placement, Plan }
 import ./puzzle { Puzzle }
-import ./typing { go_to, press_at, set_out, status, type_keys }
+import ./typing { go_to, press_at, right, set_out, status, type_keys, up }
 import ./village { bank, flats, only_in, shed, theater, works }
 
 fn placed(app: App, building: Building) -> Placement? { app.game.puzzle.plan.find(building) }
@@ -112,6 +112,59 @@ test "a fit that would share a lot is refused, even in a year when the building 
   before = copy app.game
   expect status(type_keys(edit app, "f")) == "You have the Shed on that lot in {year}."
   expect app.game == before
+}
+
+// Each building is placed and fitted, and only then are the sketches sorted. That leaves the order
+// and every place right, and the bank and the offices with each other's years.
+fn village_31_fitted_too_soon() -> App {
+  var app = App.new(:village, 31)
+  for (building, street, lot, year) in [
+    (Building.bank, 0, 2, 1933),
+    (Building.inn, 0, 0, 1900),
+    (Building.market, 1, 3, 1900),
+    (Building.offices, 0, 3, 1966),
+    (Building.works, 2, 2, 1966),
+  ] {
+    _ = press_at(edit app, building, year, "\r{up.repeat(street)}{right.repeat(lot)}\rf")
+  }
+
+  _ = press_at(edit app, :inn, 2000, "<<")
+  _ = press_at(edit app, :inn, 2000, "<f")
+  expect press_at(edit app, :market, 1900, "f").contains("A ✓  D ✗  C ✓  B ✗")
+  app
+}
+
+test "fits that block each other say that the years may need trimming, and trimming solves it" {
+  var app = village_31_fitted_too_soon()
+  before = copy app.game.puzzle
+  expect status(press_at(edit app, :bank, 1900, "f"))
+    == "You have the Offices on that lot in 2000. Its years may need trimming."
+  expect status(press_at(edit app, :offices, 1900, "f"))
+    == "You have the Bank on that lot in 1933. Its years may need trimming."
+  expect app.game.puzzle == before
+
+  _ = press_at(edit app, :offices, 2000, " ")
+  _ = press_at(edit app, :bank, 2000, "f")
+  expect press_at(edit app, :offices, 2000, "f").contains("Solved!")
+}
+
+test "Space and Enter say nothing of trimming" {
+  var app = village_31_fitted_too_soon()
+  expect status(press_at(edit app, :offices, 1933, " ")) == "You have the Bank on that lot in 1933."
+  expect status(press_at(edit app, :inn, 1900, "\r{right}{right}\r"))
+    == "You have the Bank on that lot in 1933."
+}
+
+test "nor does a fit, if that year's sketch shows the other building" {
+  var app =
+    set_out(:village, 1, "ABCD", [only_in(works, 1), Placement { ..only_in(flats, 0), street: 0 }])
+  expect status(type_keys(edit app, "f")) == "You have the Works on that lot in 1933."
+}
+
+test "nor if the other building is hidden that year, between two sketches that show it" {
+  var app =
+    set_out(:village, 1, "ACBD", [only_in(bank, 2), Placement { ..only_in(flats, 0), lot: 1 }])
+  expect status(type_keys(edit app, "f")) == "You have the Bank on that lot in 1966."
 }
 
 // The years that the ticket's words give a building, with those that keep its span unbroken.
