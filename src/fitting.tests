@@ -9,6 +9,9 @@ import ./plan { Placement, Plan }
 import ./puzzle { Puzzle }
 import ./typing { go_to, press_at, right, set_out, status, type_keys, up }
 import ./village { bank, flats, only_in, shed, theater, works }
+import ./words
+
+const trimming = "Its years may need trimming."
 
 fn placed(app: App, building: Building) -> Placement? { app.game.puzzle.plan.find(building) }
 
@@ -192,6 +195,26 @@ fn ground(piece: Placement, years: [Int]) -> Set<(Int, Int, Int)> {
   taken
 }
 
+// All that could be said of a fit that gives a piece these years: one sentence for each building in
+// its way, in each year that they'd share.
+fn refusals_allowed(puzzle: Puzzle, piece: Placement, years: [Int]) -> List<Text> {
+  var sentences = List<Text>()
+  for other in puzzle.plan.placements.filter(other => other.building != piece.building) {
+    for era in years.filter(era => ground(other, years_of(other)).has_any(ground(piece, [era]))) {
+      advice = if years_wanted(puzzle, other.building).has(era) { "" } else { " {trimming}" }
+      year = puzzle.shoebox.year(era)
+      sentences.push("You have the {other.building.title} on that lot in {year}.{advice}")
+    }
+  }
+
+  sentences
+}
+
+fn refusal_of(app: App) -> Text? {
+  some(:refused(reason)) = app.notice else return none
+  words.refusal(app.game, reason)
+}
+
 // Presses f, and compares what happens with that model.
 fn check_fit(edit app: App) {
   before = copy app.game
@@ -205,8 +228,9 @@ fn check_fit(edit app: App) {
     return
   }
 
-  if others.any(other => ground(other, years_of(other)).has_any(ground(piece, wanted))) {
-    expect app.notice is some(:refused(:lot_taken(_, _))) and app.game == before
+  refusals = refusals_allowed(before.puzzle, piece, wanted)
+  if not refusals.is_empty() {
+    expect refusal_of(app) is some(said) and refusals.has(said) and app.game == before
   } else if years_of(piece) == wanted {
     expect app.notice is none and app.game == before
   } else {
@@ -264,4 +288,36 @@ test "a box is solved by putting each piece in a right place for one year, and f
   }
 
   expect app.game.puzzle.is_solved()
+}
+
+test "with the order and every place right, a fit is only ever refused for years to trim" {
+  set_time_limit(120s)
+  var rng = random.new(1), refused = 0
+  for level in [Level.village, :town, :city] {
+    for number in 1..=4 {
+      solved = solve(level, number)
+      count = solved.puzzle.shoebox.sketches.size
+      for _ in 0..10 {
+        // A piece whose years clash with another's is left off, which only takes away refusals.
+        var town = Plan.new()
+        for piece in solved.answers[rng.below(solved.answers.size)].placements {
+          first = rng.below(count)
+          town.place(Placement { ..piece, first, last: rng.between(first, count - 1) }) catch _ {}
+        }
+
+        var app = App { level, number, game: Game.new(Puzzle { ..solved.puzzle, plan: town }) }
+        for building in solved.puzzle.pieces {
+          app.press(:char('f'))
+          if town.find(building) is not none and refusal_of(app) is some(said) {
+            expect said.ends_with(trimming)
+            refused += 1
+          }
+
+          app.press(:down)
+        }
+      }
+    }
+  }
+
+  expect refused >= 20
 }
