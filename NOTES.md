@@ -1,14 +1,7 @@
 # Notes
 
 ## Open questions about the spec
-- The ticket for `f` says that a building "loses each year whose sketch doesn't" show it. Between two
-  sketches that do show it, that would break its span, as with the Bank in village 1. Rule 3 wins, so
-  it stands in those years too. That's so even if one has open sky there, when the order must be
-  wrong, and that year gets ✗. Should `f` refuse then? It would give away a hint that wasn't asked for.
-- The ticket doesn't say what happens if a fit would share a lot. By rule 3, it's refused.
-- Before its first sighting and after its last, a fitted building loses even the years in which it may
-  be hidden, as the ticket says. I take that to keep rule 4, since the captions still say "may be
-  hidden", and the story "(or hidden?)". Should `f` leave such years as the player had them?
+None.
 
 ## Rules that must always hold
 1. If my answer reproduces every sketch exactly, it's accepted, whatever history the box was made
@@ -32,6 +25,8 @@
 16. A fit changes nothing in my answer but the selected building's years.
 17. The first key after I solve a box never changes my answer or picks up a piece, unless it's `u`.
 18. A hint never offers a choice that the caption beside it rules out.
+19. Once the order and every place are right, a fit that's refused always says that the other
+    building's years may need trimming.
 
 ## Other rules
 - The dated view is the oldest, of 1900.
@@ -45,9 +40,14 @@
   year takes the building off the plan.
 - `f` fits the selected building's span to the sketches, in their present order: it runs from the first
   that shows the building to the last, whether or not its street and lot are right. Nothing else fits it.
+- A fit keeps the years between two sightings, even over open sky, with no warning. It drops the "may
+  be hidden" years before the first sighting and after the last.
 - A fit is one move, or none if the years already fit. The year and the selection stay, unless it
   solves the box and so starts the replay. It's refused if the building isn't on the plan, or would
   share a lot. `f` does nothing with a piece in hand, in the gallery or in the record.
+- A fit that would share a lot names another building and a year. If that year is before the first
+  sketch that shows that building, or after the last, in my present order, it adds "Its years may
+  need trimming." No other refusal does, including those of Enter and Space.
 - The plan never changes behind the gallery. Undoing a change to it there turns back to the desk.
 - The skyline and the ✓ and ✗ marks follow a piece in hand. The score only counts what has been put
   down.

@@ -132,7 +132,7 @@ A right answer is any answer that reproduces every sketch.
 - That fitting each piece solves a box, once the order and the places are right and each piece was put
   down in a year when it stood. Tests try random villages, and a script does it on a capital, against
   the same half second. Two buildings that share a lot and have each other's years block each other's
-  fits, until you take one off the plan.
+  fits, until you trim the years that the refusal points to.
 - That the game can be played without color: two skylines that differ never have the same characters.
   A test tries every way to fill a lot.
 - That a level and a number still deal the same box. 32 boxes are recorded.

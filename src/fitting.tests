@@ -109,11 +109,11 @@ test "a building loses the hidden years outside its sightings, and isn't said to
 }
 
 test "a fit that would share a lot is refused, even in a year when the building is hidden" {
-  (era, year) = each((2, 1966), (3, 2000))
+  (era, ending) = each((2, "1966. {trimming}"), (3, "2000."))
   in_the_way = only_in(Placement { ..shed, lot: 2 }, era)
   var app = set_out(:village, 1, "ACBD", [in_the_way, only_in(bank, 0)])
   before = copy app.game
-  expect status(type_keys(edit app, "f")) == "You have the Shed on that lot in {year}."
+  expect status(type_keys(edit app, "f")) == "You have the Shed on that lot in {ending}"
   expect app.game == before
 }
 

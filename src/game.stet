@@ -11,6 +11,8 @@ import ./skyline { Spot, seen_at, spot_count }
 // Why a move was refused.
 pub type Refusal =
   | lot_taken(occupant: Building, era: Era)
+  // A fit would share a lot, in a year before the occupant's first sighting or after its last.
+  | needs_trimming(occupant: Building, era: Era)
   | span_would_break(Building)
   | not_on_plan(Building)
   | dated_sketch_stays
@@ -295,11 +297,23 @@ pub fn Game.fit_years(edit self) {
   claim if (old @puzzle).is_solved() { @puzzle.is_solved() }
 
   piece = @puzzle.plan.find(@building()) else fail Refusal.not_on_plan(@building())
-  (first, last) = evidence.first_and_last_seen(@puzzle.shoebox.sketches, piece.building)
-    else panic("every piece shows in some sketch")
+  (first, last) = @first_and_last_seen(piece.building)
   fitted = Placement { ..piece, first, last }
-  if fitted != piece { @place(fitted) }
+  if fitted != piece {
+    @place(fitted) catch :lot_taken(occupant, era) { fail @blocked_fit(occupant, era) }
+  }
+
   proof evidence.a_fit_keeps_it_solved(old @puzzle, @puzzle.plan, piece, fitted)
+}
+
+fn Game.first_and_last_seen(self, building: Building) -> (Era, Era) {
+  evidence.first_and_last_seen(@puzzle.shoebox.sketches, building)
+    else panic("every piece shows in some sketch")
+}
+
+fn Game.blocked_fit(self, occupant: Building, era: Era) -> Refusal {
+  (first, last) = @first_and_last_seen(occupant)
+  if first <= era <= last { :lot_taken(occupant, era) } else { :needs_trimming(occupant, era) }
 }
 
 pub fn Game.remove(edit self) {

@@ -9,6 +9,8 @@ import ./rivals { Rivals }
 pub fn refusal(game: Game, reason: Refusal) -> Text {
   match reason {
     :lot_taken(occupant, era) => "You have the {occupant.title} on that lot in {game.year(era)}."
+    :needs_trimming(occupant, era) =>
+      "{refusal(game, :lot_taken(occupant, era))} Its years may need trimming."
     :span_would_break(building) => {
       "The {building.title} can't go up twice. Shorten the span from one of its ends."
     }

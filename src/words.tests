@@ -29,4 +29,5 @@ test "the longest sentences fit the page" {
     each(:out_of_order(evidence.Gap { before: 0, absent: 1, after: 2 }), :in_place_of(:theater))
   expect hint(game, Hint { building: :station, era: 1, mistake }).char_count() <= 80
   expect refusal(game, :span_would_break(:station)).char_count() <= 80
+  expect refusal(game, :needs_trimming(:station, 0)).char_count() <= 80
 }
