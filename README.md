@@ -103,9 +103,11 @@ A right answer is any answer that reproduces every sketch.
   it's `u`. That other keys still act at once is only tested.
 - **Fits.** After a fit, the building stands from the first sketch that shows it to the last, and
   nothing else in your answer has changed. A fit is one move, or none if the years already fit. It's
-  refused just when the building isn't on the plan or would share a lot. A solved box stays solved.
-  Once the order is right, every right answer has the building standing in all of its fitted years,
-  though some may have it standing longer, hidden.
+  refused just when the building isn't on the plan or would share a lot. A solved box stays solved. The
+  refusal points to the other building's years just when the year that it names is before that
+  building's first sighting or after its last. If the order is right, and one right answer has all of
+  your places, every refusal over a lot does. Once the order is right, every right answer has the
+  building standing in all of its fitted years, though some may have it standing longer, hidden.
 - **The record.** It's only open while the box is solved. It finds that a building stood in a year if
   every right answer says so, that it was absent if none does, and otherwise that you can't tell. It
   finds a street possible just when some right answer has the building there. Those findings, and the

@@ -336,3 +336,61 @@ pub proof fn a_fit_keeps_it_solved(before: Puzzle, fitted: Plan, was: Placement,
     }
   }
 }
+
+pub spec fn is_between_sightings(sketches: [Sketch], building: Building, era: Era) -> Bool {
+  any before in 0..sketches.size {
+    any after in 0..sketches.size {
+      before <= era <= after
+        and skyline.shows(sketches[before].picture, building)
+        and skyline.shows(sketches[after].picture, building)
+    }
+  }
+}
+
+// `answer` is right in the player's order, and has each of the player's pieces in the same place.
+spec fn has_places_of(puzzle: Puzzle, answer: Plan) -> Bool {
+  sketches = puzzle.shoebox.sketches
+  is_right = every era in 0..sketches.size {
+    reproduces(answer.placements, era, sketches[era].picture)
+  }
+
+  is_right and every piece in puzzle.plan.placements {
+    answer.find(piece.building) is some(right)
+      and (right.street, right.lot) == (piece.street, piece.lot)
+  }
+}
+
+// Only the years can be wrong.
+pub spec fn has_right_places(puzzle: Puzzle) -> Bool {
+  opaque
+  any answer: Plan { has_places_of(puzzle, answer) }
+}
+
+// A right answer has a building standing between any two of its sightings. So two buildings that it
+// puts on one lot are never both between sightings in the same year.
+pub proof fn right_places_only_clash_unseen(puzzle: Puzzle, was: Placement, now: Placement) {
+  spec sketches = puzzle.shoebox.sketches
+
+  require puzzle.plan.placements.has(was)
+  require (now.building, now.street, now.lot) == (was.building, was.street, was.lot)
+  require first_and_last_seen(sketches, was.building) == (now.first, now.last)
+
+  claim if has_right_places(puzzle) and puzzle.plan.obstacle(now) is some(other) {
+    not is_between_sightings(sketches, other.building, max(now.first, other.first))
+  }
+
+  if puzzle.plan.obstacle(now) is some(other) {
+    spec era = max(now.first, other.first)
+    prove every answer: Plan {
+      if has_places_of(puzzle, answer) { not is_between_sightings(sketches, other.building, era) }
+    } by {
+      stands_between_sightings(sketches, answer, now.building, era)
+      stands_between_sightings(sketches, answer, other.building, era)
+    }
+  }
+}
+
+proof fn stands_between_sightings(sketches: [Sketch], answer: Plan, building: Building, era: Era) {
+  require every at in 0..sketches.size { reproduces(answer.placements, at, sketches[at].picture) }
+  claim if is_between_sightings(sketches, building, era) { answer.has_standing(building, era) }
+}

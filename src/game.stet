@@ -280,6 +280,19 @@ pub fn Game.fit_years(edit self) {
         and evidence.first_and_last_seen(sketches, building) is some((first, last))
         and before.obstacle(Placement { ..piece, first, last }) is not none))
 
+  // It blames the other building's years just when no sketch up to that year shows it, or none from
+  // that year on.
+  claim if fails :needs_trimming(other, era) {
+    not evidence.is_between_sightings(sketches, other, era)
+  }
+
+  claim if fails :lot_taken(other, era) { evidence.is_between_sightings(sketches, other, era) }
+
+  // So once the order and every place are right, a refusal never makes a place look wrong.
+  claim if fails and before.find(building) is not none and evidence.has_right_places(old @puzzle) {
+    fails :needs_trimming(_, _)
+  }
+
   // Once the order is right, a fit gives it no year that a right answer doesn't.
   claim if succeeds {
     every answer: Plan {
@@ -299,6 +312,7 @@ pub fn Game.fit_years(edit self) {
   piece = @puzzle.plan.find(@building()) else fail Refusal.not_on_plan(@building())
   (first, last) = @first_and_last_seen(piece.building)
   fitted = Placement { ..piece, first, last }
+  proof evidence.right_places_only_clash_unseen(@puzzle, piece, fitted)
   if fitted != piece {
     @place(fitted) catch :lot_taken(occupant, era) { fail @blocked_fit(occupant, era) }
   }
