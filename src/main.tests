@@ -1,12 +1,13 @@
 // These tests run the real main on a fake terminal. Time is simulated, so waiting takes no time.
 import sockets { FakeSignals }
 import system { FakeEnv, FakeLog, FakeStdin, FakeStdout }
-import unix { FakeTerminal }
+import unix { FakeStderr, FakeTerminal }
 import extra/tui
 
 with Env = FakeEnv.new(),
   Log = FakeLog.new(),
   Signals = FakeSignals.new(),
+  Stderr = FakeStderr {},
   Stdin = FakeStdin { input: [], stays_open: true },
   Stdout, Console = FakeStdout.new(),
   Terminal = FakeTerminal.new()
@@ -25,6 +26,7 @@ test "q quits, and the terminal is put back" {
   Stdin.after(1s, " ")  // This closes the help.
   Stdin.after(2s, "q")
   expect main() == 0 and Terminal.mode is :normal
+  expect Stderr.bytes.is_empty() and Log.lines.is_empty()
   expect Stdout.out.contains("Village, box") and Stdout.out.contains("Press any key.")
 }
 
@@ -56,11 +58,36 @@ test "Ctrl-C isn't a success" {
   expect main() == 130
 }
 
+test "Ctrl-C says how to get the box again" {
+  run_as_written()
+  Env.arguments = ["town", "7"]
+  Stdin.after(1s, "\x03")
+  expect main() == 130 and Terminal.mode is :normal
+  expect Stderr.bytes.utf8() == "To get this box again, start with `town 7`.\n"
+}
+
+// The level and the number on the last screen's top line, as the command line takes them.
+fn box_shown() -> Text {
+  (_, some(name)) = last_screen().cut_text(" · ") else panic("there's no title")
+  [level, _, number, ..] = name.words().list() else panic("the title names no box")
+  "{level.trim_suffix(",").lower_ascii()} {number}"
+}
+
+test "after n, Ctrl-C names the box that was opened" {
+  run_as_written()
+  Env.arguments = ["town", "7"]
+  Stdin.after(1s, "n3")
+  Stdin.after(2s, "\x03")
+  expect main() == 130 and box_shown().starts_with("city ")
+  expect Stderr.bytes.utf8() == "To get this box again, start with `{box_shown()}`.\n"
+}
+
 test "the terminal is put back after SIGTERM" {
   run_as_written()  // If the signal were lost, the program would rightly keep running.
   Signals.after(1s, :term)
   _ = main()
   expect Terminal.mode is :normal and Signals.exit_signal == :term
+  expect Stderr.bytes.is_empty()
 }
 
 test "it says so if there's no terminal" {
