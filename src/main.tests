@@ -66,9 +66,11 @@ test "Ctrl-C says how to get the box again" {
   expect Stderr.bytes.utf8() == "To get this box again, start with `town 7`.\n"
 }
 
-// The level and the number on the last screen's top line, as the command line takes them.
+// The level and the number in the last title that was drawn, as the command line takes them.
 fn box_shown() -> Text {
-  (_, some(name)) = last_screen().cut_text(" · ") else panic("there's no title")
+  output = Stdout.out.utf8_lossy()
+  name = output.split_text(" · ").filter(part => part.first_bytes(20).contains(", box ")).last()
+    else panic("there was no title")
   [level, _, number, ..] = name.words().list() else panic("the title names no box")
   "{level.trim_suffix(",").lower_ascii()} {number}"
 }
@@ -79,6 +81,28 @@ test "after n, Ctrl-C names the box that was opened" {
   Stdin.after(1s, "n3")
   Stdin.after(2s, "\x03")
   expect main() == 130 and box_shown().starts_with("city ")
+  expect Stderr.bytes.utf8() == "To get this box again, start with `{box_shown()}`.\n"
+}
+
+test "whatever is open, and in any window, Ctrl-C names the random box that was being played" (
+  choices: List<u8>,
+  shrinks: Bool,
+) {
+  set_time_limit(120s)
+  run_as_written()
+  Env.arguments = ["village"]
+
+  // The first keys make a move, so that q asks and doesn't quit.
+  keys = ["\r", "\t", "h", "?", "n", "n1\r\r", "n2\r\r", "q", "\x1b[C"]
+  Stdin.after(1s, "\r\r")
+  for at, choice in choices.first_items(6) { Stdin.after(2s + 1s * at, keys[choice % keys.size]) }
+  if shrinks {
+    Terminal.after(9s, 60, 20)
+    Signals.after(9s, :winch)
+  }
+
+  Stdin.after(10s, "\x03")
+  expect main() == 130 and Terminal.mode is :normal
   expect Stderr.bytes.utf8() == "To get this box again, start with `{box_shown()}`.\n"
 }
 
