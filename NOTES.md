@@ -1,7 +1,8 @@
 # Notes
 
 ## Open questions about the spec
-None.
+- The ticket asks only Ctrl-C to print how to get the box again. A signal such as SIGTERM loses a random
+  box too, and still prints nothing. Should it print the same line?
 
 ## Rules that must always hold
 1. If my answer reproduces every sketch exactly, it's accepted, whatever history the box was made
@@ -78,6 +79,8 @@ None.
 - Nothing is saved. Work is unfinished if an unsolved box has moves, or if the record has some replies
   and some questions left, even while it's closed. Then `q` asks first, and `n` warns. Ctrl-C doesn't
   ask, and exits with 130.
+- Once the terminal is put back, Ctrl-C prints one line on standard error, for the box that was open:
+  "To get this box again, start with `town 7`." `q` prints nothing, and nor does a signal.
 - A window under 80 columns or 24 rows shows three lines that say so, with no help or new-box choice
   over them. Every key but `q` and Ctrl-C is ignored, even Ctrl-Z, and isn't kept for later.
 - There `q` closes the help or the new-box choice, and then quits or asks. The question shows at any

@@ -37,6 +37,7 @@ the game waits, and you can only quit.
 | `x` `u` `h` | Take the building off the plan, undo, get a hint |
 | `r` | Open the record of a solved box |
 | `n` `?` `q` | New box, help, quit |
+| Ctrl-C | Quit without asking, and print how to get this box again |
 
 Solving a box replays its century. If your next key would change the answer or pick up a building, it
 only stops the replay, though `u` undoes as usual.

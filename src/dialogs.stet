@@ -4,6 +4,7 @@ import extra/tui { Run }
 import ./app { App }
 import ./deal { Level }
 import ./panels { faint, strong }
+import ./words
 
 const story = """
   These sketches were drawn from one window, over a century. Only the oldest is dated. Put the rest in order, and work out where each building stood and when, until your skylines match them all.
@@ -66,9 +67,7 @@ fn new_box(app: App) {
 
 fn quit(app: App) {
   ui.dialog("quit", "Quit?", gap: 1, () => {
-    ui.text(
-      "Your work isn't saved. To get this box again, start with `{app.level.name} {app.number}`."
-    )
+    ui.text("Your work isn't saved. {words.way_back(app.level, app.number)}")
     ui.label("y quits, and Esc goes back.", style: faint)
   })
 }

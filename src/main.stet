@@ -9,6 +9,7 @@ import extra/term_ui as ui
 import ./app { App }
 import ./deal { BoxNumber, Level }
 import ./view
+import ./words
 
 // Sort undated sketches of one view, and work out where each building stood and when.
 data Options {
@@ -31,8 +32,14 @@ fn run_on_screen(edit state: App) -> ui.Ending {
     })
   })
 
-  // If a signal stopped the program, it exits by that signal once main has returned.
-  if received is some(signal) { Signals.exit_with_signal(signal) }
+  if received is some(signal) {
+    // The program exits by that signal once main has returned.
+    Signals.exit_with_signal(signal)
+  } else if ending is :interrupted {
+    // Ctrl-C doesn't ask, so this may be the player's only note of a random box.
+    io.print_error(words.way_back(state.level, state.number))
+  }
+
   ending
 }
 

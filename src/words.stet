@@ -1,4 +1,5 @@
-// The sentences on the status line. Each fits one row of the page.
+// The sentences on the status line, and the one for leaving a box. Each fits one row of the page.
+import ./deal { BoxNumber, Level }
 import ./evidence { Finding }
 import ./game { Game, Refusal }
 import ./hints { Hint }
@@ -80,6 +81,10 @@ pub fn verdict(game: Game, reply: Reply) -> Text {
 
 pub fn swap(buildings_changed: Int) -> Text {
   "Also right, with {buildings_changed.with_noun("building", "buildings")} changed."
+}
+
+pub fn way_back(level: Level, number: BoxNumber) -> Text {
+  "To get this box again, start with `{level.name} {number}`."
 }
 
 pub fn hint(game: Game, found: Hint) -> Text {
