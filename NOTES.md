@@ -81,6 +81,9 @@
   ask, and exits with 130.
 - Once the terminal is put back, Ctrl-C prints one line on standard error, for the box that was open:
   "To get this box again, start with `town 7`." `q` prints nothing, and nor does a signal.
+- Any key that isn't one of its choices closes the help, the new-box choice or the quit question, and
+  does nothing else. That includes Shift-Tab and Ctrl-L, but Ctrl-C still quits and Ctrl-Z still
+  suspends. A paste isn't a key.
 - A window under 80 columns or 24 rows shows three lines that say so, with no help or new-box choice
   over them. Every key but `q` and Ctrl-C is ignored, even Ctrl-Z, and isn't kept for later.
 - There `q` closes the help or the new-box choice, and then quits or asks. The question shows at any

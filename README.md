@@ -39,6 +39,12 @@ the game waits, and you can only quit.
 | `n` `?` `q` | New box, help, quit |
 | Ctrl-C | Quit without asking, and print how to get this box again |
 
+Any key that isn't one of its choices closes the help, the new-box choice or the quit question, though
+Ctrl-C still quits and Ctrl-Z suspends. A terminal sends Alt and a key as Esc and that key, so those
+count as two keys: the Esc closes what's open or stops the replay, and the other then acts as usual.
+A key that the terminal library doesn't know, such as the keypad's 5 with Num Lock off, never reaches
+the game.
+
 Solving a box replays its century. If your next key would change the answer or pick up a building, it
 only stops the replay, though `u` undoes as usual.
 

@@ -1,4 +1,4 @@
-// The boxes that open over the page. Their keys are handled in app.stet.
+// The boxes that open over the page. Their choices are handled in app.stet.
 import extra/term_ui as ui
 import extra/tui { Run }
 import ./app { App }

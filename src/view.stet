@@ -28,8 +28,13 @@ pub fn show(edit app: App) {
 
 fn show_game(edit app: App) {
   ui.intercept_keys(event => {
-    :key(key, :plain) = event else return false
-    app.press(key)
+    match event {
+      :key(key, :plain) => app.press(key)
+      :key(:char('c' | 'z'), :ctrl) => return false  // The event loop quits or suspends on these.
+      :key(_, _) if app.dialog is not none => app.dialog = none
+      else => return false
+    }
+
     if app.has_quit { ui.quit() }
     true
   })
