@@ -148,5 +148,7 @@ A right answer is any answer that reproduces every sketch.
 - That the dealer finds a box, that a box has its level's number of pieces and a building that hides
   and returns, and that a player's moves can reach its answer. Tests check 44 boxes. Every box that
   can come up at random, 1 to 9999 of each level, has been dealt once, and the slowest took 1.8 seconds.
+- That any other key closes a dialog and changes nothing else, and that Ctrl-C names the box that was
+  open. Tests draw keys for both, and a script reads Ctrl-C's line off a real terminal.
 - Which move each key makes, where the arrows take the year, the selection or a piece in hand, and
   all that's drawn.

@@ -1,4 +1,5 @@
 # Reviews
+The owner has since decided all seven of the cases below. NOTES.md has the rules as they now stand.
 
 ## 2027-01-07, after `f` was added
 I found no bug in the program. One sentence of README.md was false, as the first case below shows.
