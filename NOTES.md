@@ -1,9 +1,5 @@
 # Notes
 
-## Open questions about the spec
-- The ticket asks only Ctrl-C to print how to get the box again. A signal such as SIGTERM loses a random
-  box too, and still prints nothing. Should it print the same line?
-
 ## Rules that must always hold
 1. If my answer reproduces every sketch exactly, it's accepted, whatever history the box was made
    from. If it doesn't, it isn't, and the marks show just where it differs. No difference
