@@ -1,13 +1,9 @@
 import extra/tui { Key, Mods }
-import ./typing { render, set_out, type_keys }
+import ./typing { ctrl_l, render, set_out, shift_right, shift_tab, type_keys }
 import ./village { flats, only_in }
 
 // It has a move, so q asks before it quits.
 fn started() -> App { set_out(:village, 1, "ABCD", [only_in(flats, 0)]) }
-
-const shift_tab = "\x1b[Z"
-const shift_right = "\x1b[1;2C"
-const ctrl_l = "\x0c"
 
 test "a key that the desk has no use for closes a dialog, and leaves the desk as it was" {
   var app = started()

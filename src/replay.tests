@@ -1,7 +1,10 @@
 // Presses the first keys after a box is solved, while its century plays through and afterward.
 import extra/term_ui as ui
 import ./app { App }
-import ./typing { down, press_at, render, resize_and_type, right, set_out, status, type_keys }
+import ./typing {
+  ctrl_l, down, press_at, render, resize_and_type, right, set_out, shift_right, shift_tab, status,
+  type_keys,
+}
 import ./village { bank, flats, only_in, shed, theater, works }
 
 // Its last move stretches the works from 1966 to 2000.
@@ -53,6 +56,22 @@ test "other keys act at once" {
     (down, "Your Bank:"),
   )
   expect type_keys(edit app, key).contains(text) and not app.is_replaying()
+}
+
+test "a key with a modifier neither stops the replay nor counts as the first key" {
+  var app = just_solved(), session = ui.Session.new((80, 24))
+  _ = resize_and_type(edit session, edit app, (80, 24), each(shift_tab, shift_right, ctrl_l))
+  for year in [1933, 1966, 2000] {
+    session.advance(900ms)
+    screen = render(edit session, edit app)
+    expect screen.contains("Your plan for {year}")
+    expect status(screen).starts_with("Your answer reproduces every sketch.")
+  }
+
+  before = copy app.game
+  stopped = resize_and_type(edit session, edit app, (80, 24), " ")
+  expect status(stopped) == "Your Works: built 1933-1966, still standing in 2000."
+  expect stopped.contains("Solved!") and app.game == before
 }
 
 test "a win by a fit, a sort in the gallery or an undo is kept in the same way" {

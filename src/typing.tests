@@ -11,6 +11,11 @@ pub const down = "\x1b[B"
 pub const right = "\x1b[C"
 pub const left = "\x1b[D"
 pub const escape = "\x1b"
+pub const delete = "\x1b[3~"
+pub const backspace = "\x7f"
+pub const shift_tab = "\x1b[Z"
+pub const shift_right = "\x1b[1;2C"
+pub const ctrl_l = "\x0c"
 
 pub fn render(edit session: ui.Session, edit app: App) -> Text {
   session.render((edit provider) => with ui.View = edit provider { show(edit app) }).text()
@@ -36,6 +41,8 @@ pub fn resize_and_type(
 pub const status_row = 22
 
 pub fn status(screen: Str) -> Text { screen.lines()[status_row].trim_end() }
+
+pub fn bottom_line(screen: Str) -> Text { screen.lines()[status_row + 1].trim_end() }
 
 // Returns the screen after the arrows have been pressed to reach this building and year.
 pub fn go_to(edit app: App, building: Building, year: Int) -> Text {
