@@ -1,9 +1,10 @@
-// The state of the interface, and what each key does to it.
+// The state of the interface, and how it carries out what a key asks for.
 import extra/tui { Key, Mods }
 import ./deal { BoxNumber, Level }
 import ./fairness { can_be_given }
 import ./game { Game, Refusal }
 import ./hints { Hint, is_in_play }
+import ./keys { Action, Mode, Move }
 import ./plan { Placement, Plan }
 import ./record { Record, Truth }
 import ./rivals { is_won }
@@ -67,6 +68,9 @@ pub fn App.press(edit self, key: Key) {
       and hint.agrees_with_caption(@game.puzzle)
   }
 
+  // A key that changes the answer leaves nothing in hand, and no dialog open.
+  claim @game.puzzle == old @game.puzzle or (@game.held is none and @dialog is none)
+
   // The first key after a win never changes the answer or picks up a piece, unless it's u.
   claim if @game.puzzle.is_solved() and not (old @game.puzzle).is_solved() { @is_fresh_win() }
   claim if (old self).is_fresh_win() and key is not :char('u') {
@@ -100,11 +104,10 @@ pub fn App.press(edit self, key: Key) {
   }
 
   (was_solved, plan_before) = (@game.puzzle.is_solved(), @game.puzzle.plan)
-  only_stops_replay = @notice is some(:solved) and @dialog is none and is_move(key)
+  action = keys.action_for(@mode(), key)
+  only_stops_replay = @notice is some(:solved) and action is :move(_)
   @notice = none
-  if not only_stops_replay {
-    @dispatch(key) catch reason { @notice = :refused(reason) }
-  }
+  if not only_stops_replay { @attempt(action) }
 
   if @screen is :gallery and @game.puzzle.plan != plan_before { @screen = :desk }
   if @screen is :record and not @game.puzzle.is_solved() { @screen = :desk }
@@ -112,11 +115,6 @@ pub fn App.press(edit self, key: Key) {
     (@notice, @screen) = (:solved, :desk)
     @game.go_to_era(0)
   }
-}
-
-// The keys that change the answer or pick up a piece on the desk, apart from undo.
-fn is_move(key: Key) -> Bool {
-  key is :enter | :delete | :backspace | :char(' ' | 'x' | 'f' | '<' | ',' | '>' | '.')
 }
 
 // While the window is too small to show the game, all that a player can do is quit.
@@ -130,12 +128,9 @@ pub fn App.press_while_too_small(edit self, key: Key, mods: Mods) {
   }
 
   match (@dialog, key, mods) {
-    (some(:quit), _, :plain) => @press_in_dialog(:quit, key)
+    (some(:quit), _, :plain) => @attempt(keys.action_for(:quit, key))
     (some(:quit), _, _) => @dialog = none
-    (_, :char('q'), :plain) => {
-      @dialog = none
-      @ask_or_quit()
-    }
+    (_, :char('q'), :plain) => @ask_or_quit()
     else => {}
   }
 }
@@ -151,92 +146,67 @@ pub fn App.advance_replay(edit self) {
   @game.go_to_era(@game.era + 1)
 }
 
-fn App.dispatch(edit self, key: Key) {
-  // A key that changes the answer leaves nothing in hand, and no dialog open.
-  claim @game.puzzle == old @game.puzzle or (@game.held is none and @dialog is none)
+fn App.mode(self) -> Mode {
+  match (@dialog, @screen) {
+    (some(:help), _) => :help
+    (some(:new_box), _) => :new_box
+    (some(:quit), _) => :quit
+    _ if @game.held is not none => :holding
+    (none, :desk) => :desk
+    (none, :gallery) => :gallery
+    (none, :record) => :record
+  }
+}
 
-  if @dialog is some(dialog) { return @press_in_dialog(dialog, key) }
-  match key {
-    :char('q') => @ask_or_quit()
-    :char('?') => @dialog = :help
-    :char('n') => @dialog = :new_box
-    _ if @game.held is not none => @press_while_holding(key)
-    :left => @game.go_to_era(@game.era - 1)
-    :right => @game.go_to_era(@game.era + 1)
-    :up => @game.select(@game.selected - 1)
-    :down => @game.select(@game.selected + 1)
-    :char('u') => @game.undo()
-    _ if @screen is :record => @press_in_record(key)
-    :char('<' | ',') => @game.move_sketch(-1)
-    :char('>' | '.') => @game.move_sketch(1)
-    :char('h') => @give_hint()
-    :char('r') => @open_record()
-    _ if @screen is :desk => @press_on_desk(key)
-    :tab | :enter | :escape => @screen = :desk
-    else => {}
+fn App.attempt(edit self, action: Action) {
+  @perform(action) catch reason { @notice = :refused(reason) }
+}
+
+fn App.perform(edit self, action: Action) {
+  match action {
+    :move(move) => @make_move(move)
+    :undo => @game.undo()
+    :step_era(step) => @game.go_to_era(@game.era + step)
+    :step_selection(step) => @game.select(@game.selected + step)
+    :carry(streets_back, lots_right) => @game.carry(streets_back, lots_right)
+    :put_down => @game.put_down()
+    :put_back => @game.put_back()
+    :give_hint => @give_hint()
+    :show_desk => @screen = :desk
+    :show_gallery => @screen = :gallery
+    :show_record => @open_record()
+    :reply(said) => @record.reply(@game.puzzle, @game.building(), @game.era, said)
+    :swap_street => @swap_street()
+    :swap_year => @swap_year()
+    :show_help => @dialog = :help
+    :offer_new_box => @dialog = :new_box
+    :open_box(level) => self = App.new(level, random_box())
+    :ask_or_quit => @ask_or_quit()
+    :quit => @quit()
+    :close_dialog => @dialog = none
+    :nothing => {}
+  }
+}
+
+fn App.make_move(edit self, move: Move) {
+  match move {
+    :move_sketch(step) => @game.move_sketch(step)
+    :pick_up => @game.pick_up()
+    :toggle_era => @game.toggle_era()
+    :fit_years => @game.fit_years()
+    :remove => @game.remove()
   }
 }
 
 fn App.ask_or_quit(edit self) {
-  if @has_unfinished_work() { @dialog = :quit } else { @has_quit = true }
+  if @has_unfinished_work() { @dialog = :quit } else { @quit() }
 }
 
-// Any key that isn't one of its choices closes a dialog.
-fn App.press_in_dialog(edit self, dialog: Dialog, key: Key) {
-  @dialog = none
-  match dialog {
-    :help => {}
-    :quit => @has_quit = key is :char('y')
-    :new_box => {
-      if key is :char(typed) and Level.all.get(Int(typed) - Int('1')) is some(level) {
-        self = App.new(level, random_box())
-      }
-    }
-  }
-}
-
-fn App.press_while_holding(edit self, key: Key) {
-  match key {
-    :left => @game.carry(0, -1)
-    :right => @game.carry(0, 1)
-    :up => @game.carry(1, 0)
-    :down => @game.carry(-1, 0)
-    :enter | :char(' ') => @game.put_down()
-    :escape => @game.put_back()
-    else => {}
-  }
-}
-
-fn App.press_on_desk(edit self, key: Key) {
-  match key {
-    :enter => @game.pick_up()
-    :char(' ') => @game.toggle_era()
-    :char('f') => @game.fit_years()
-    :char('x') | :delete | :backspace => @game.remove()
-    :tab => @screen = :gallery
-    else => {}
-  }
-}
+fn App.quit(edit self) { (@dialog, @has_quit) = (none, true) }
 
 fn App.open_record(edit self) {
   if not @game.puzzle.is_solved() { fail Refusal.not_solved }
   @screen = :record
-}
-
-fn App.press_in_record(edit self, key: Key) {
-  match key {
-    :char('s') => @reply(:stood)
-    :char('a') => @reply(:absent)
-    :char('c') => @reply(:unsettled)
-    :enter => @swap_street()
-    :char(' ') => @swap_year()
-    :char('r') | :tab | :escape => @screen = :desk
-    else => {}
-  }
-}
-
-fn App.reply(edit self, said: Truth) {
-  @record.reply(@game.puzzle, @game.building(), @game.era, said)
 }
 
 fn App.selected_piece(self) -> Placement {
