@@ -9,7 +9,8 @@ import ./plan { Placement, Plan }
 import ./record { Record, Truth }
 import ./rivals { is_won }
 
-// A notice lasts until the next key that's pressed with the game in sight.
+// A notice lasts until a key with no modifier is pressed with the game in sight. So Shift-Tab, say,
+// leaves it showing.
 pub type Notice = refused(Refusal) | hint(Hint) | solved | swapped(buildings_changed: Int)
 
 // The desk has one sketch and the player's answer. The gallery has all of the sketches. The record
@@ -17,6 +18,8 @@ pub type Notice = refused(Refusal) | hint(Hint) | solved | swapped(buildings_cha
 pub type Screen = desk | gallery | record
 
 pub type Dialog = help | new_box | quit
+
+pub type Window = large_enough | too_small
 
 pub data App {
   level: Level,
@@ -43,6 +46,40 @@ pub fn random_box() -> BoxNumber { 1 + Random.below(9999) }
 
 pub fn App.has_unfinished_work(self) -> Bool {
   (@game.has_moves() and not @game.puzzle.is_solved()) or @record.is_unfinished(@game.puzzle)
+}
+
+// In a window that's too small, only the quit question shows, and any other dialog waits.
+pub fn App.dialog_in_sight(self, window: Window) -> Dialog? {
+  if window is :large_enough or @dialog is some(:quit) { @dialog } else { none }
+}
+
+// Every key comes here. Returns false for one that's left to the event loop, which quits on Ctrl-C
+// and suspends on Ctrl-Z.
+pub fn App.take_key(edit self, key: Key, mods: Mods, window: Window) -> Bool {
+  // While the window is too small to show the game, all that a player can do is quit.
+  claim if window is :too_small {
+    self == App { ..old self, dialog: @dialog, has_quit: @has_quit }
+  }
+
+  claim if window is :too_small and (old self).is_fresh_win() { @is_fresh_win() }
+
+  // There, work is only lost by answering y to the question.
+  claim if window is :too_small and @has_quit and not old @has_quit and @has_unfinished_work() {
+    old @dialog is some(:quit) and key is :char('y') and mods is :plain
+  }
+
+  match (key, mods, window) {
+    (:char('c'), :ctrl, _) | (:char('z'), :ctrl, :large_enough) => return false
+    (_, :plain, :large_enough) => @press(key)
+    (_, :plain, :too_small) => @attempt(keys.action_for(@mode(window), key))
+
+    // All that a key with a modifier can do is close a dialog.
+    _ if @dialog_in_sight(window) is not none => @dialog = none
+    (_, _, :large_enough) => return false
+    (_, _, :too_small) => {}
+  }
+
+  true
 }
 
 // The box has been solved, and the player hasn't pressed a key at the game since. A window that's
@@ -104,7 +141,7 @@ pub fn App.press(edit self, key: Key) {
   }
 
   (was_solved, plan_before) = (@game.puzzle.is_solved(), @game.puzzle.plan)
-  action = keys.action_for(@mode(), key)
+  action = keys.action_for(@mode(:large_enough), key)
   only_stops_replay = @notice is some(:solved) and action is :move(_)
   @notice = none
   if not only_stops_replay { @attempt(action) }
@@ -114,24 +151,6 @@ pub fn App.press(edit self, key: Key) {
   if @game.puzzle.is_solved() and not was_solved {
     (@notice, @screen) = (:solved, :desk)
     @game.go_to_era(0)
-  }
-}
-
-// While the window is too small to show the game, all that a player can do is quit.
-pub fn App.press_while_too_small(edit self, key: Key, mods: Mods) {
-  claim self == App { ..old self, dialog: @dialog, has_quit: @has_quit }
-  claim if (old self).is_fresh_win() { @is_fresh_win() }
-
-  // Work is only lost by answering y to the question.
-  claim if @has_quit and not old @has_quit and @has_unfinished_work() {
-    old @dialog is some(:quit) and key is :char('y') and mods is :plain
-  }
-
-  match (@dialog, key, mods) {
-    (some(:quit), _, :plain) => @attempt(keys.action_for(:quit, key))
-    (some(:quit), _, _) => @dialog = none
-    (_, :char('q'), :plain) => @ask_or_quit()
-    else => {}
   }
 }
 
@@ -146,11 +165,12 @@ pub fn App.advance_replay(edit self) {
   @game.go_to_era(@game.era + 1)
 }
 
-fn App.mode(self) -> Mode {
-  match (@dialog, @screen) {
+fn App.mode(self, window: Window) -> Mode {
+  match (@dialog_in_sight(window), @screen) {
     (some(:help), _) => :help
     (some(:new_box), _) => :new_box
     (some(:quit), _) => :quit
+    _ if window is :too_small => :too_small
     _ if @game.held is not none => :holding
     (none, :desk) => :desk
     (none, :gallery) => :gallery
@@ -163,6 +183,9 @@ fn App.attempt(edit self, action: Action) {
 }
 
 fn App.perform(edit self, action: Action) {
+  claim if fails { self == old self }
+  claim if old @notice is none { @notice is not some(:refused(_)) }
+
   match action {
     :move(move) => @make_move(move)
     :undo => @game.undo()

@@ -1,7 +1,7 @@
-// The boxes that open over the page. Their choices are handled in app.stet.
+// The boxes that open over the page. Their choices are in keys.stet.
 import extra/term_ui as ui
 import extra/tui { Run }
-import ./app { App }
+import ./app { App, Window }
 import ./deal { Level }
 import ./panels { faint, strong }
 import ./words
@@ -30,8 +30,8 @@ const legend = """
   In your skyline, × marks what's missing and red what's wrong. On the timeline, ░ is a building that's standing but hidden, and ! is a year in which the piece in hand would share a lot. Press any key.
   """
 
-pub fn show(app: App) {
-  match app.dialog {
+pub fn show(app: App, window: Window) {
+  match app.dialog_in_sight(window) {
     some(:help) => help()
     some(:new_box) => new_box(app)
     some(:quit) => quit(app)

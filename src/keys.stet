@@ -3,8 +3,8 @@ import extra/tui { Key }
 import ./deal { Level }
 import ./record { Truth }
 
-// What has the keys: a dialog, a piece in hand or a screen.
-pub type Mode = help | new_box | quit | holding | desk | gallery | record
+// What has the keys: a dialog, a window that's too small, a piece in hand or a screen.
+pub type Mode = help | new_box | quit | too_small | holding | desk | gallery | record
 
 // The ways to start changing an answer on the desk. Right after a win, they only stop the replay.
 pub type Move = move_sketch(step: Int) | pick_up | toggle_era | fit_years | remove
@@ -39,6 +39,8 @@ pub table action_for(mode: Mode, key: Key) -> Action {
   :help or :new_box or :quit | _                                   => :close_dialog
 
   _                          | :char('q')                          => :ask_or_quit
+  :too_small                 | _                                   => :nothing
+
   _                          | :char('?')                          => :show_help
   _                          | :char('n')                          => :offer_new_box
 

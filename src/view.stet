@@ -1,7 +1,7 @@
 // Lays out the screen, and passes keys to the app.
 import extra/term_ui as ui
 import extra/tui { Frame, Run, Style }
-import ./app { App }
+import ./app { App, Window }
 import ./dialogs
 import ./gallery
 import ./game
@@ -27,44 +27,35 @@ pub fn show(edit app: App) {
 }
 
 fn show_game(edit app: App) {
-  ui.intercept_keys(event => {
-    match event {
-      :key(key, :plain) => app.press(key)
-      :key(:char('c' | 'z'), :ctrl) => return false  // The event loop quits or suspends on these.
-      :key(_, _) if app.dialog is not none => app.dialog = none
-      else => return false
-    }
-
-    if app.has_quit { ui.quit() }
-    true
-  })
-
+  pass_keys(edit app, :large_enough)
   ui.canvas((edit frame) => {
     frame.put_frame((frame.columns - page_columns) / 2, 0, page(app, frame.rows))
   })
 
-  dialogs.show(app)
+  dialogs.show(app, :large_enough)
 }
 
 fn show_too_small(edit app: App) {
   // No key changes a game that can't be seen.
   claim app == App { ..old app, dialog: app.dialog, has_quit: app.has_quit }
 
-  ui.intercept_keys(event => {
-    :key(key, mods) = event else return false
-    if event is :key(:char('c'), :ctrl) { return false }  // The event loop ends on this.
-    app.press_while_too_small(key, mods)
-    if app.has_quit { ui.quit() }
-    true
-  })
-
+  pass_keys(edit app, :too_small)
   ui.canvas((edit frame) => {
     frame.put(0, 0, "Needs {page_columns} by {min_rows}.", strong)
     frame.put(0, 1, "Enlarge the window.", plain)
     frame.put(0, 2, "q quits.", plain)
   })
 
-  if app.dialog is some(:quit) { dialogs.show(app) }
+  dialogs.show(app, :too_small)
+}
+
+fn pass_keys(edit app: App, window: Window) {
+  ui.intercept_keys(event => {
+    :key(key, mods) = event else return false
+    if not app.take_key(key, mods, window) { return false }
+    if app.has_quit { ui.quit() }
+    true
+  })
 }
 
 fn page(app: App, rows: Size) -> Frame {
