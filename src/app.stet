@@ -1,4 +1,6 @@
 // The state of the interface, and how it carries out what a key asks for.
+part promises
+
 import extra/tui { Key, Mods }
 import ./deal { BoxNumber, Level }
 import ./fairness { can_be_given }
@@ -53,6 +55,19 @@ pub fn App.dialog_in_sight(self, window: Window) -> Dialog? {
   if window is :large_enough or @dialog is some(:quit) { @dialog } else { none }
 }
 
+fn App.mode(self, window: Window) -> Mode {
+  match (@dialog_in_sight(window), @screen) {
+    (some(:help), _) => :help
+    (some(:new_box), _) => :new_box
+    (some(:quit), _) => :quit
+    _ if window is :too_small => :too_small
+    _ if @game.held is not none => :holding
+    (none, :desk) => :desk
+    (none, :gallery) => :gallery
+    (none, :record) => :record
+  }
+}
+
 // Every key comes here. Returns false for one that's left to the event loop, which quits on Ctrl-C
 // and suspends on Ctrl-Z.
 pub fn App.take_key(edit self, key: Key, mods: Mods, window: Window) -> Bool {
@@ -82,79 +97,43 @@ pub fn App.take_key(edit self, key: Key, mods: Mods, window: Window) -> Bool {
   true
 }
 
-// The box has been solved, and the player hasn't pressed a key at the game since. A window that's
-// too small may have opened the quit question meanwhile.
-spec fn App.is_fresh_win(self) -> Bool {
-  @notice is some(:solved)
-    and @screen is :desk
-    and @game.held is none
-    and @dialog is none | some(:quit)
-}
-
+// A key with no modifier, pressed with the game in sight.
 pub fn App.press(edit self, key: Key) {
-  claim if @notice is some(:refused(_)) { @game == old @game }
-  claim if @notice is some(:solved) { @game.puzzle.is_solved() }
   claim if is_in_play(old @game.puzzle) { is_in_play(@game.puzzle) }
-  claim if is_in_play(old @game.puzzle) and @notice is some(:hint(hint)) {
-    hint.is_true(@game.puzzle)
-  }
+  claim notice_is_true(old self, self)
+  claim win_is_kept(old self, key, self)
+  claim screen_suits_answer(old self, self)
+  claim replies_are_kept_and_exact(old self, self)
 
-  // The caption that's shown beside a hint is the one for its building and sketch.
-  claim if is_in_play(old @game.puzzle) and @notice is some(:hint(hint)) {
-    (@game.building(), @game.era) == (hint.building, hint.era)
-      and hint.agrees_with_caption(@game.puzzle)
-  }
-
-  // A key that changes the answer leaves nothing in hand, and no dialog open.
-  claim @game.puzzle == old @game.puzzle or (@game.held is none and @dialog is none)
-
-  // The first key after a win never changes the answer or picks up a piece, unless it's u.
-  claim if @game.puzzle.is_solved() and not (old @game.puzzle).is_solved() { @is_fresh_win() }
-  claim if (old self).is_fresh_win() and key is not :char('u') {
-    @game.puzzle == old @game.puzzle and @game.held is none
-  }
-
-  // The gallery doesn't show the plan, so a key that changes it ends on the desk, unless it was
-  // pressed in the record.
-  claim @game.puzzle.plan == old @game.puzzle.plan
-    or @screen is :desk
-    or (@screen is :record and old @screen is :record)
-  claim if @screen is :record { @game.puzzle.is_solved() }
-
-  // A swap leaves the box solved, and the record open where it was.
-  claim if is_won(old @game.puzzle) and @notice is some(:swapped(_)) {
-    @game.puzzle.is_solved()
-      and @screen is :record
-      and (@game.era, @game.selected) == (old @game.era, old @game.selected)
-  }
-
-  // Replies are only lost by opening a new box.
-  claim (old @record.replies).is_prefix_of(@record.replies)
-    or (old @dialog is some(:new_box) and not @game.has_moves())
-
-  // A key that adds a reply gives it the truth.
-  claim if is_won(old @game.puzzle) {
-    every reply in @record.replies {
-      (old @record.replies).has(reply)
-        or reply.truth.is_exact(@game.puzzle, reply.building, reply.era)
-    }
-  }
-
-  (was_solved, plan_before) = (@game.puzzle.is_solved(), @game.puzzle.plan)
   action = keys.action_for(@mode(:large_enough), key)
   only_stops_replay = @notice is some(:solved) and action is :move(_)
   @notice = none
-  if not only_stops_replay { @attempt(action) }
+  if not only_stops_replay { @play(action) }
+}
 
-  if @screen is :gallery and @game.puzzle.plan != plan_before { @screen = :desk }
-  if @screen is :record and not @game.puzzle.is_solved() { @screen = :desk }
-  if @game.puzzle.is_solved() and not was_solved {
-    (@notice, @screen) = (:solved, :desk)
-    @game.go_to_era(0)
+// Tries an action, and then turns to where its outcome can be seen.
+fn App.play(edit self, action: Action) {
+  (was_solved, plan_before) = (@game.puzzle.is_solved(), @game.puzzle.plan)
+  @attempt(action)
+  if @needs_desk(plan_before) { @screen = :desk }
+  if @game.puzzle.is_solved() and not was_solved { @start_replay() }
+}
+
+// The gallery can't show a change to the plan, and only a solved box has a record.
+fn App.needs_desk(self, plan_before: Plan) -> Bool {
+  match @screen {
+    :desk => false
+    :gallery => @game.puzzle.plan != plan_before
+    :record => not @game.puzzle.is_solved()
   }
 }
 
 // Once a box is solved, its century plays through once, unless a key stops it.
+fn App.start_replay(edit self) {
+  (@notice, @screen) = (:solved, :desk)
+  @game.go_to_era(0)
+}
+
 pub fn App.is_replaying(self) -> Bool {
   @notice is some(:solved) and @game.era < @game.puzzle.shoebox.last_era()
 }
@@ -165,24 +144,12 @@ pub fn App.advance_replay(edit self) {
   @game.go_to_era(@game.era + 1)
 }
 
-fn App.mode(self, window: Window) -> Mode {
-  match (@dialog_in_sight(window), @screen) {
-    (some(:help), _) => :help
-    (some(:new_box), _) => :new_box
-    (some(:quit), _) => :quit
-    _ if window is :too_small => :too_small
-    _ if @game.held is not none => :holding
-    (none, :desk) => :desk
-    (none, :gallery) => :gallery
-    (none, :record) => :record
-  }
-}
-
 fn App.attempt(edit self, action: Action) {
   @perform(action) catch reason { @notice = :refused(reason) }
 }
 
 fn App.perform(edit self, action: Action) {
+  claim if is_in_play(old @game.puzzle) { is_in_play(@game.puzzle) }
   claim if fails { self == old self }
   claim if old @notice is none { @notice is not some(:refused(_)) }
 
