@@ -3,12 +3,12 @@ import random
 import ./answers { rearranged, solve }
 import ./app { App }
 import ./buildings { Building }
+import ./crowding { has_crowded_lot }
 import ./deal { BoxNumber, Level }
-import ./game { Game }
 import ./plan { Placement, Plan }
 import ./puzzle { Puzzle }
-import ./typing { go_to, press_at, right, set_out, status, type_keys, up }
-import ./village { bank, flats, only_in, shed, theater, works }
+import ./typing { app_with, go_to, press_at, right, set_out, status, type_keys, up }
+import ./village { bank, flats, only_in, shed, solved_village_1, theater, works }
 import ./words
 
 const trimming = "Its years may need trimming."
@@ -101,7 +101,7 @@ test "so does one with open sky between them, in a wrong order, and that year do
 }
 
 test "a building loses the hidden years outside its sightings, and isn't said to have been absent" {
-  var app = set_out(:village, 1, "ACBD", [bank, flats, theater, works, shed])
+  var app = solved_village_1()
   screen = press_at(edit app, :shed, 1966, "f")
   expect placed(app, :shed) == only_in(shed, 3) and screen.contains("may be hidden")
   expect status(screen) == "Your Shed: built 1966-2000 (or hidden?), still standing in 2000."
@@ -170,7 +170,7 @@ test "nor if the other building is hidden that year, between two sketches that s
   expect status(type_keys(edit app, "f")) == "You have the Bank on that lot in 1966."
 }
 
-// The years that the ticket's words give a building, with those that keep its span unbroken.
+// The years whose sketches show a building, with those that keep its span unbroken.
 fn years_wanted(puzzle: Puzzle, building: Building) -> List<Int> {
   shown = puzzle.shoebox.sketches.map(sketch => {
     sketch.picture.any(stroke => stroke?.building == building)
@@ -185,22 +185,12 @@ fn years_of(piece: Placement) -> List<Int> {
   List.filled_by(piece.last - piece.first + 1, at => piece.first + at)
 }
 
-// Each street, lot and year that a building would take up.
-fn ground(piece: Placement, years: [Int]) -> Set<(Int, Int, Int)> {
-  var taken = Set<(Int, Int, Int)>()
-  for era in years {
-    for lot in piece.lot..piece.lot + piece.building.lots { taken.add((piece.street, lot, era)) }
-  }
-
-  taken
-}
-
 // All that could be said of a fit that gives a piece these years: one sentence for each building in
 // its way, in each year that they'd share.
 fn refusals_allowed(puzzle: Puzzle, piece: Placement, years: [Int]) -> List<Text> {
   var sentences = List<Text>()
   for other in puzzle.plan.placements.filter(other => other.building != piece.building) {
-    for era in years.filter(era => ground(other, years_of(other)).has_any(ground(piece, [era]))) {
+    for era in years.filter(era => has_crowded_lot([other, only_in(piece, era)], era)) {
       advice = if years_wanted(puzzle, other.building).has(era) { "" } else { " {trimming}" }
       year = puzzle.shoebox.year(era)
       sentences.push("You have the {other.building.title} on that lot in {year}.{advice}")
@@ -261,7 +251,7 @@ test "fits agree with a plain model, in any order and on any plan" {
     }
 
     puzzle = Puzzle { ..dealt, shoebox: rearranged(dealt.shoebox, order), plan: town }
-    var app = App { level: :village, number: 1, game: Game.new(puzzle) }
+    var app = app_with(puzzle)
     for _ in dealt.pieces {
       app.game.go_to_era(rng.below(count))
       check_fit(edit app)
@@ -281,7 +271,7 @@ test "a box is solved by putting each piece in a right place for one year, and f
     town.place(only_in(piece, rng.between(piece.first, piece.last)))
   }
 
-  var app = App { level: :village, number, game: Game.new(Puzzle { ..solved.puzzle, plan: town }) }
+  var app = app_with(Puzzle { ..solved.puzzle, plan: town })
   for _ in solved.puzzle.pieces {
     check_fit(edit app)
     app.press(:down)
@@ -305,7 +295,7 @@ test "with the order and every place right, a fit is only ever refused for years
           town.place(Placement { ..piece, first, last: rng.between(first, count - 1) }) catch _ {}
         }
 
-        var app = App { level, number, game: Game.new(Puzzle { ..solved.puzzle, plan: town }) }
+        var app = app_with(Puzzle { ..solved.puzzle, plan: town })
         for building in solved.puzzle.pieces {
           app.press(:char('f'))
           if town.find(building) is not none and refusal_of(app) is some(said) {

@@ -5,22 +5,14 @@ import ./answers { Solved, rearranged, solve }
 import ./app { App }
 import ./buildings { Building }
 import ./deal { Level }
-import ./game { Game }
 import ./plan { Placement, Plan }
 import ./puzzle { Puzzle }
 import ./shoebox { Shoebox }
 import ./skyline { Picture }
-import ./typing { press_at, set_out, status, type_keys }
-import ./village { bank, flats, only_in, shed, theater, works }
+import ./typing { app_with, press_at, set_out, status, status_row, type_keys }
+import ./village { bank, flats, only_in, solved_village_1, theater, works }
 
-const status_row = 22
 const punctuation = ascii_set(",.")
-
-fn open(puzzle: Puzzle, era: Int) -> App {
-  var game = Game.new(puzzle)
-  game.go_to_era(era)
-  App { level: :village, number: 1, game }
-}
 
 // A sentence with its names taken out. Each sketch is given as the era that it really shows.
 data Sentence {
@@ -131,7 +123,7 @@ fn check_hints(solved: Solved, seed: Int, trials: Size) -> Set<Text> {
     if rng.below(5) == 0 { rng.shuffle(edit order[1..]) }
     shoebox = rearranged(sorted, order)
     played = Puzzle { ..solved.puzzle, shoebox, plan: nearly_right(edit rng, solved) }
-    var app = open(played, rng.below(order.size))
+    var app = app_with(played, rng.below(order.size))
     screen = type_keys(edit app, "h")
     line = screen.lines()[status_row]
     if played.is_solved() {
@@ -167,7 +159,7 @@ test "so are the hints for any small box" (number: deal.BoxNumber, seed: Int) {
 }
 
 test "a building that's not there is said to be over open sky, even where it hides another" {
-  var app = set_out(:village, 1, "ACBD", [bank, flats, shed, theater, works])
+  var app = solved_village_1()
   screen = type_keys(edit app, "  h")
   expect status(screen) == "Sketch A has open sky where you have the Works."
   expect screen.contains("not there") and (app.game.building(), app.game.era) == (:works, 0)
@@ -215,7 +207,7 @@ test "a building is only called not there if no right answer has it standing" {
   solved = solve(level, number)
   for era, sketch in solved.puzzle.shoebox.sketches {
     for position, building in solved.puzzle.pieces {
-      var app = open(solved.puzzle, era)
+      var app = app_with(solved.puzzle, era)
       app.game.select(position)
       piece = solved.answers[0].find(building) else panic("a right answer has every piece")
       said = captions(edit app)
@@ -238,7 +230,7 @@ test "a building's story admits doubt wherever another right answer has it stand
   solved = solve(each(Level.village, :town), each(1, 6, 10, 16))
   for plan in solved.answers.first_items(5) + solved.answers.last_items(5) {
     for position, building in solved.puzzle.pieces {
-      var app = open(Puzzle { ..solved.puzzle, plan }, 0)
+      var app = app_with(Puzzle { ..solved.puzzle, plan }, 0)
       app.game.select(position)
       line = Text(type_keys(edit app, "").lines()[status_row])
       (start, some(end)) = line.cut(',') else panic("a story has two halves")

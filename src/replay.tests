@@ -1,23 +1,15 @@
 // Presses the first keys after a box is solved, while its century plays through and afterward.
 import extra/term_ui as ui
-import ./app { App }
 import ./typing {
-  ctrl_l, down, press_at, render, resize_and_type, right, set_out, shift_right, shift_tab, status,
-  type_keys,
+  backspace, ctrl_l, delete, down, press_at, render, resize_and_type, right, set_out, shift_right,
+  shift_tab, status, type_keys,
 }
-import ./village { bank, flats, only_in, shed, theater, works }
-
-// Its last move stretches the works from 1966 to 2000.
-fn just_solved() -> App {
-  app = set_out(:village, 1, "ACBD", [bank, flats, shed, theater, works])
-  expect app.is_replaying()
-  app
-}
+import ./village { bank, flats, only_in, shed, solved_village_1, theater, works }
 
 test "a key that would make a move only stops the replay, in whichever year that has reached" {
   (beats, year) = each((0, 1900), (1, 1933), (5, 2000))
-  key = each(" ", "\r", "x", "\x1b[3~", "\x7f", "f", "<", ">", ",", ".")
-  var app = just_solved(), session = ui.Session.new((80, 24))
+  key = each(" ", "\r", "x", delete, backspace, "f", "<", ">", ",", ".")
+  var app = solved_village_1(), session = ui.Session.new((80, 24))
   for _ in 0..beats {
     _ = render(edit session, edit app)
     session.advance(900ms)
@@ -34,19 +26,19 @@ test "a key that would make a move only stops the replay, in whichever year that
 }
 
 test "stopping the replay is no move, so u takes back the one that solved the box" {
-  var app = just_solved()
+  var app = solved_village_1()
   _ = type_keys(edit app, each(" u", "u"))
   expect app.game.puzzle.plan.find(:works) == only_in(works, 2) and not app.game.puzzle.is_solved()
 }
 
 test "the next press works as usual" {
-  var app = just_solved()
+  var app = solved_village_1()
   expect status(type_keys(edit app, "  "))
     == "Your Works: already up in 1900, still standing in 2000."
 }
 
 test "other keys act at once" {
-  var app = just_solved()
+  var app = solved_village_1()
   (key, text) = each(
     ("r", "0 right, 0 wrong, 4 left"),
     ("\t", "► Sketch A"),
@@ -59,7 +51,7 @@ test "other keys act at once" {
 }
 
 test "a key with a modifier neither stops the replay nor counts as the first key" {
-  var app = just_solved(), session = ui.Session.new((80, 24))
+  var app = solved_village_1(), session = ui.Session.new((80, 24))
   _ = resize_and_type(edit session, edit app, (80, 24), each(shift_tab, shift_right, ctrl_l))
   for year in [1933, 1966, 2000] {
     session.advance(900ms)
@@ -86,7 +78,7 @@ test "a win by a fit, a sort in the gallery or an undo is kept in the same way" 
 }
 
 test "Space still closes a quit question that was opened over the win in a small window" {
-  var app = just_solved()
+  var app = solved_village_1()
   _ = press_at(edit app, :bank, 1966, "rsrxu")
   expect type_keys(edit app, "q", (60, 20)).contains("Your work isn't saved.")
   expect app.notice is some(:solved)

@@ -3,33 +3,23 @@ import random
 import ./answers { Solved, solve }
 import ./app { App }
 import ./buildings { Building }
-import ./deal { BoxNumber, Level }
-import ./game { Game }
+import ./deal { BoxNumber }
 import ./plan { Placement, Plan }
 import ./puzzle { Puzzle }
 import ./record
 import ./typing {
-  down, escape, go_to, left, press_at, right, set_out, status, status_row, type_keys, up,
+  app_with, backspace, bottom_line, delete, down, escape, go_to, left, press_at, right, set_out,
+  status, status_row, type_keys, up,
 }
-import ./village { bank, flats, theater, works }
+import ./village { bank, flats, late_shed, solved_village_1, theater, works }
 
-fn played(level: Level, number: BoxNumber, letters: Str, answer: [Placement]) -> App {
-  app = set_out(level, number, letters, answer)
+fn in_record(take app: App) -> App {
   expect app.game.puzzle.is_solved()
-  app
-}
-
-const shed = village.only_in(village.shed, 3)
-
-fn solved_village_1() -> App {
-  played(:village, 1, "ACBD", [bank, flats, shed, theater, works])
-}
-
-fn record_of_village_1() -> App {
-  var app = solved_village_1()
   _ = type_keys(edit app, "r")
   app
 }
+
+fn record_of_village_1() -> App { in_record(solved_village_1(late_shed)) }
 
 fn score(screen: Str) -> Text {
   (screen.lines()[0].trim_end().split_text("  ").last() else "").trim_start()
@@ -50,13 +40,13 @@ test "the record is refused until the box is solved" {
 }
 
 test "with a piece in hand, r does nothing" {
-  var app = if each(true, false) { solved_village_1() } else { App.new(:village, 1) }
+  var app = if each(true, false) { solved_village_1(late_shed) } else { App.new(:village, 1) }
   holding = type_keys(edit app, "{down}\r")
   expect app.game.held is not none and type_keys(edit app, "r") == holding
 }
 
 test "solving a box offers its record, which has a question for each year that may be hidden" {
-  var app = solved_village_1()
+  var app = solved_village_1(late_shed)
   expect status(type_keys(edit app, ""))
     == "Your answer reproduces every sketch. r opens the record, n a new box."
   _ = type_keys(edit app, each("r", "\tr"))
@@ -85,7 +75,7 @@ test "the desk's other keys do nothing in the record, and q quits at once" {
   var app = record_of_village_1()
   _ = go_to(edit app, :bank, each(1900, 1933))
   before = copy app
-  for key in ["x", "f", ">", "<", ",", ".", "h", "s", "a", "c", "\x7f", "\x1b[3~"] {
+  for key in ["x", "f", ">", "<", ",", ".", "h", "s", "a", "c", backspace, delete] {
     _ = type_keys(edit app, key)
     expect app == before
   }
@@ -95,7 +85,7 @@ test "the desk's other keys do nothing in the record, and q quits at once" {
 }
 
 test "r, Tab and Esc lead to the desk, wherever the record was opened from" {
-  var app = solved_village_1()
+  var app = solved_village_1(late_shed)
   desk = go_to(edit app, :shed, 1933)
   expect type_keys(edit app, each("r", "\tr")) != desk
   expect type_keys(edit app, each("r", "\t", escape)) == desk
@@ -109,7 +99,7 @@ test "a dialog closes back to the record" {
 }
 
 test "undo only leaves the record once the box is unsolved" {
-  var app = solved_village_1()
+  var app = solved_village_1(late_shed)
   _ = press_at(edit app, :shed, 2000, "\r{up}\rr")
   expect type_keys(edit app, "u").contains("Shed     middle 4~") and not app.is_replaying()
   expect type_keys(edit app, "u").contains("3 of 4 match") and app.screen is :desk
@@ -139,7 +129,7 @@ test "a reply shows the true sign and a mark, and can't be changed" {
 }
 
 test "on the desk and in the gallery, s, a and c do nothing" {
-  var app = solved_village_1()
+  var app = solved_village_1(late_shed)
   _ = press_at(edit app, :bank, 1966, each("", "\t"))
   before = copy app
   _ = type_keys(edit app, "sac")
@@ -181,15 +171,14 @@ test "a new box that's opened from the record starts on the desk" {
 }
 
 fn record_of_village_3() -> App {
-  var app = played(:village, 3, "ACBD", [
+  answer = [
     Placement { building: :bank, street: 0, lot: 2, first: 3, last: 3 },
     Placement { building: :mill, street: 1, lot: 2, first: 2, last: 2 },
     Placement { building: :silo, street: 1, lot: 3, first: 0, last: 3 },
     Placement { building: :theater, street: 2, lot: 2, first: 0, last: 1 },
     Placement { building: :works, street: 0, lot: 2, first: 1, last: 2 },
-  ])
-  _ = type_keys(edit app, "r")
-  app
+  ]
+  in_record(set_out(:village, 3, "ACBD", answer))
 }
 
 test "a record with every question answered is finished" {
@@ -229,7 +218,7 @@ test "the longest box number fits beside the score" {
 
 test "the bottom line lists the record's keys" {
   var app = record_of_village_1()
-  expect type_keys(edit app, "").lines()[status_row + 1].trim_end()
+  expect bottom_line(type_keys(edit app, ""))
     == "←→↑↓ move  s a c reply  Enter Space swap  u undo  r desk  n new  ? help  q quit"
 }
 
@@ -240,13 +229,13 @@ fn answer_of(app: App) -> List<Placement> {
 test "Space on a ~ year swaps to an answer that has it the other way" {
   var app = half_answered()
   screen = type_keys(edit app, " ")
-  expect answer_of(app) == [bank, flats, Placement { ..shed, first: 1 }, theater, works]
+  expect answer_of(app) == [bank, flats, Placement { ..late_shed, first: 1 }, theater, works]
   expect status(screen) == "Also right, with 1 building changed."
   expect timeline(screen)[2] == `► Shed     middle 4~    ?  [ ~✗]  ?   ▆▆▆`
   expect score(screen) == "1 right, 1 wrong, 2 left" and not app.is_replaying()
 
   _ = type_keys(edit app, " ")
-  expect answer_of(app) == [bank, flats, Placement { ..shed, first: 2 }, theater, works]
+  expect answer_of(app) == [bank, flats, Placement { ..late_shed, first: 2 }, theater, works]
 }
 
 test "Space is refused on a year that's unanswered, settled or no question" {
@@ -261,16 +250,17 @@ test "Enter swaps to an answer with the building on its next street, and each sw
   var app = record_of_village_1()
   screen = press_at(edit app, :works, 1933, "\r")
   (back_bank, back_flats) = (Placement { ..bank, street: 2 }, Placement { ..flats, street: 2 })
-  expect answer_of(app) == [back_bank, back_flats, shed, theater, Placement { ..works, street: 1 }]
+  expect answer_of(app)
+    == [back_bank, back_flats, late_shed, theater, Placement { ..works, street: 1 }]
   expect status(screen) == "Also right, with 3 buildings changed."
   expect timeline(screen)[4] == `► Works    middle 1-2~  ·  [ · ] ▆▆▆  ▆▆▆`
   expect not app.is_replaying()
 
   expect status(type_keys(edit app, "\r")) == "Also right, with 1 building changed."
-  expect answer_of(app) == [back_bank, back_flats, shed, theater, works]
+  expect answer_of(app) == [back_bank, back_flats, late_shed, theater, works]
 
   expect score(type_keys(edit app, "uu")) == "0 right, 0 wrong, 4 left"
-  expect answer_of(app) == [bank, flats, shed, theater, works]
+  expect answer_of(app) == [bank, flats, late_shed, theater, works]
   expect score(type_keys(edit app, "u")) == "3 of 4 match"
 }
 
@@ -288,14 +278,7 @@ fn letters_of(solved: Solved) -> Text {
 }
 
 fn record_of(solved: Solved, own: Plan) -> App {
-  var app = App {
-    level: :village,
-    number: 1,
-    game: Game.new(Puzzle { ..solved.puzzle, plan: own }),
-  }
-
-  _ = type_keys(edit app, "r")
-  app
+  in_record(app_with(Puzzle { ..solved.puzzle, plan: own }))
 }
 
 // The selected building's row, from its name to its last year.
@@ -321,7 +304,7 @@ fn reply_to_all(edit app: App) -> Map<Text, List<Text>> {
 
 fn in_years(title: Str, years: [Int]) -> List<Text> { years.map(year => "{title} {year}") }
 
-test "capital 7 has the record that the ticket gives" {
+test "capital 7 has the same 20 truths and 5 movable buildings, from either of two answers" {
   set_time_limit(120s)
   solved = solve(:capital, 7)
   expect letters_of(solved) == "ABEHDCGF"
@@ -345,7 +328,7 @@ test "capital 7 has the record that the ticket gives" {
   }
 }
 
-test "so does capital 101" {
+test "capital 101 has 1584 right answers, which settle 13 of its 19 questions" {
   set_time_limit(120s)
   solved = solve(:capital, 101)
   expect letters_of(solved) == "ABGCEDHF" and solved.answers.size == 1584

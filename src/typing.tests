@@ -1,9 +1,13 @@
-// A Session runs the view with no terminal.
+// Sets up games and types into them, for other tests to share. A Session runs the view with no
+// terminal.
 import extra/term_ui as ui
 import ./app { App }
 import ./buildings { Building }
 import ./deal { BoxNumber, Level }
-import ./plan { Placement }
+import ./game { Game }
+import ./lane
+import ./plan { Era, Placement }
+import ./puzzle { Puzzle }
 import ./view { show }
 
 pub const up = "\x1b[A"
@@ -61,6 +65,15 @@ pub fn press_at(edit app: App, building: Building, year: Int, keys: Str) -> Text
   _ = go_to(edit app, building, year)
   type_keys(edit app, keys)
 }
+
+// Opens any puzzle on the desk. Its title is village 1, whatever box it came from.
+pub fn app_with(puzzle: Puzzle, era: Era = 0) -> App {
+  var game = Game.new(puzzle)
+  game.go_to_era(era)
+  App { level: :village, number: 1, game }
+}
+
+pub fn lane_app(placements: [Placement]) -> App { app_with(lane.answered(placements)) }
 
 // Deals a box, puts its sketches in the order of these letters, and places these pieces.
 pub fn set_out(level: Level, number: BoxNumber, letters: Str, answer: [Placement]) -> App {

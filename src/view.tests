@@ -1,12 +1,12 @@
+import ./crowding { has_crowded_lot }
 import ./deal
 import ./lane { Retouch, answered, hotel, inn, kiln, silo }
 import ./plan { Placement }
 import ./shoebox
 import ./skyline
-import ./typing { down, escape, left, render, resize_and_type, right, type_keys, up }
-
-fn lane_app(placements: [Placement]) -> App {
-  App { level: :village, number: 1, game: game.Game.new(answered(placements)) }
+import ./typing {
+  app_with, backspace, down, escape, lane_app, left, render, resize_and_type, right, shift_tab,
+  type_keys, up,
 }
 
 test "a box is solved from the keyboard" {
@@ -26,7 +26,7 @@ test "a box is solved from the keyboard" {
 
 test "one stroke's difference shows in the score, the skyline and the timeline" {
   puzzle = lane.retouched(each(0, 24, 133), each(Retouch.all)) else panic("a building is there")
-  var app = App { level: :village, number: 1, game: game.Game.new(puzzle) }
+  var app = app_with(puzzle)
   screen = type_keys(edit app, right)
   expect screen.contains("3 of 4 match") and not screen.contains("Solved")
   expect screen.contains("Your skyline ✗ differs") and screen.contains("A ✓  B ✗  C ✓  D ✓")
@@ -41,7 +41,7 @@ test "the wrong wing of the right building doesn't match" {
   var puzzle = answered([offices, near_hotel, station])
   puzzle.pieces = [:offices, :hotel, :station]
   puzzle.shoebox = shoebox.Shoebox.new([drawn, skyline.draw([], 1)])
-  var app = App { level: :village, number: 1, game: game.Game.new(puzzle) }
+  var app = app_with(puzzle)
   screen = type_keys(edit app, "")
   expect screen.contains("1 of 2 match") and screen.contains("A ✗  B ✓")
 }
@@ -61,7 +61,7 @@ test "without color, a skyline that's refused doesn't look just like its sketch"
     puzzle.plan.place(piece)
   }
 
-  var app = App { level: :village, number: 2567, game: game.Game.new(puzzle) }
+  var app = app_with(puzzle)
   screen = type_keys(edit app, "")
   expect screen.contains("A ✗  D ✓  C ✓  B ✓")
   rows = screen.lines()[2..2 + skyline.height].map(line => line.char_list())
@@ -131,14 +131,6 @@ test "a taken lot gets ! even if the pictures differ, and a piece's own place is
   expect type_keys(edit app, "\r\r{down}\r").contains("A !  B ✗  C ✗  D ✗")
   expect type_keys(edit app, "{escape}{up}\r").contains("A ✗  B ✗  C ✗  D ✗")
   expect app.game.held?.building == :bank
-}
-
-// Counts the buildings on each lot, so that it doesn't depend on how the game finds a clash.
-fn has_crowded_lot(town: [Placement], era: Int) -> Bool {
-  lots = town
-    .filter(piece => piece.first <= era <= piece.last)
-    .flat_map(piece => List.filled_by(piece.building.lots, at => (piece.street, piece.lot + at)))
-  Set.of(lots).size < lots.size
 }
 
 test "any piece in hand, with any span and over any lot, gets the right mark in each year" {
@@ -387,15 +379,9 @@ test "no keys lose a sketch or share a lot, and undo leads back to the start" (c
     sketches = app.game.puzzle.shoebox.sketches
     expect sketches.sorted_by(sketch => sketch.letter) == dealt.shoebox.sketches
     expect sketches[0].letter == 'A'
-    var taken = Set<(Int, Int, Int)>()
-    for piece in app.game.puzzle.plan.placements {
-      for era in piece.first..=piece.last {
-        for lot in piece.lot..piece.lot + piece.building.lots {
-          expect era < sketches.size and not taken.has((piece.street, lot, era))
-          taken.add((piece.street, lot, era))
-        }
-      }
-    }
+    town = app.game.puzzle.plan.placements
+    expect town.all(piece => piece.last < sketches.size)
+    for era in 0..sketches.size { expect not has_crowded_lot(town, era) }
   }
 
   while app.game.has_moves() { app.game.undo() }
@@ -404,10 +390,10 @@ test "no keys lose a sketch or share a lot, and undo leads back to the start" (c
 }
 
 // Ctrl-Q, Ctrl-Y, Ctrl-Z and Shift-Tab.
-const modified_keys = ["\x11", "\x19", "\x1a", "\x1b[Z"]
+const modified_keys = ["\x11", "\x19", "\x1a", shift_tab]
 
 fn chosen_keys(choices: [u8]) -> List<Str> {
-  keys = all_keys[..] + modified_keys + ["n", "1", "y", "q", "Q", "\x7f"]
+  keys = all_keys[..] + modified_keys + ["n", "1", "y", "q", "Q", backspace]
   choices.first_items(30).map(choice => keys[choice % keys.size])
 }
 
