@@ -1,10 +1,27 @@
 // Presses the keys of the desk, of a piece in hand and of the gallery.
 import ./app { App }
+import ./crowding { has_crowded_lot }
+import ./lane { hotel, inn, silo }
 import ./typing {
-  backspace, bottom_line, ctrl_l, delete, escape, go_to, right, set_out, shift_right, shift_tab,
-  status, type_keys,
+  backspace, bottom_line, common_keys, ctrl_l, delete, down, escape, go_to, lane_app, left, right,
+  set_out, shift_right, shift_tab, status, type_keys, up,
 }
 import ./village { flats }
+
+test "a box is solved from the keyboard" {
+  var app = lane_app([])
+  expect type_keys(edit app, "").contains("0 of 4 match")
+  _ = type_keys(edit app, "\r{up}{right}\r{right}{right} ")        // the inn
+  _ = type_keys(edit app, "{down}{left}\r\r")                      // the hotel
+  screen = type_keys(edit app, "{down}{right}{right}\r{right}\r")  // the kiln
+  expect screen.contains("2 of 4 match") and not screen.contains("Solved")
+
+  solved = type_keys(edit app, "{down}{left}{left}\r{right.repeat(4)}\r{left} ")  // the silo
+  expect solved.contains("4 of 4 match") and solved.contains("Solved!")
+  expect type_keys(edit app, "x").contains("Solved!")  // This only stops the replay.
+  expect not type_keys(edit app, "x").contains("Solved")
+  expect type_keys(edit app, "u").contains("Solved!")
+}
 
 test "Space picks up a new building and puts it down, and Delete or Backspace takes it off" {
   var app = App.new(:village, 1)
@@ -38,6 +55,20 @@ test "with a piece in hand, the desk's other keys do nothing" {
   expect app == holding_the_flats()
 }
 
+test "a piece in hand says whose lot it's over, and Esc puts it back" {
+  var app = lane_app([inn, hotel])
+  expect type_keys(edit app, "\r{down}").contains("You have the Hotel on that lot in 1933.")
+  _ = type_keys(edit app, "\r{escape}")
+  expect app.game.preview() == [inn, hotel]
+}
+
+test "a refusal is shown until the next key" {
+  var app = lane_app([])
+  expect type_keys(edit app, ">").contains("Sketch A is dated 1900, so it stays first.")
+  screen = type_keys(edit app, "{right}>")
+  expect screen.contains("Sketch B, as 1966?") and not screen.contains("stays first")
+}
+
 test "a span can't be broken, and only a key with no modifier ends the refusal" {
   var app = holding_the_flats()
   _ = type_keys(edit app, escape)
@@ -67,4 +98,50 @@ test "a sketch stops at the last year, which is neither a refusal nor a move" {
   expect type_keys(edit app, ".") == moved and app.notice is none
   expect type_keys(edit app, "uu") == dealt
   expect status(type_keys(edit app, "u")) == "There's nothing to undo."
+}
+
+test "sketches are sorted in the gallery, where the plan can't be changed unseen" {
+  var app = lane_app([inn])
+  screen = type_keys(edit app, "\tx {right}{right},")
+  expect screen.contains("► Sketch C, as 1933?") and screen.contains("Sketch B, as 1966?")
+  expect type_keys(edit app, "\t").contains("Your plan for 1933") and app.game.preview() == [inn]
+}
+
+test "undo stays in the gallery for a sketch, and turns to the desk for the plan" {
+  var app = lane_app([])
+  expect type_keys(edit app, "\r\r\t{right}>u").contains("► Sketch B, as 1933?")
+  screen = type_keys(edit app, "u")
+  expect app.game.preview().is_empty()
+  expect screen.contains("Your plan for 1900") and screen.contains("Inn: not on your plan yet.")
+}
+
+test "a hint turns to the sketch and the building that it's about" {
+  var app = lane_app([inn, hotel, silo])
+  expect type_keys(edit app, "h").contains("Sketch D shows the Kiln, so it stood in 2000.")
+  expect app.game.era == 3 and app.game.building() == :kiln
+  expect type_keys(edit app, "{left}<h")
+    .contains("A and B show the Silo. C has open sky there, so it can't be between them.")
+}
+
+test "no keys lose a sketch or share a lot, and undo leads back to the start" (choices: List<u8>) {
+  var app = lane_app([hotel])
+  dealt = copy app.game.puzzle
+  for choice in choices.first_items(60) {
+    screen = type_keys(edit app, common_keys[choice % common_keys.size])
+    if app.has_quit { break }
+    if app.dialog is none {
+      expect screen.contains("Solved!") == app.game.puzzle.is_solved()
+    }
+
+    sketches = app.game.puzzle.shoebox.sketches
+    expect sketches.sorted_by(sketch => sketch.letter) == dealt.shoebox.sketches
+    expect sketches[0].letter == 'A'
+    town = app.game.puzzle.plan.placements
+    expect town.all(piece => piece.last < sketches.size)
+    for era in 0..sketches.size { expect not has_crowded_lot(town, era) }
+  }
+
+  while app.game.has_moves() { app.game.undo() }
+  expect app.game.puzzle.shoebox.sketches == dealt.shoebox.sketches
+  expect app.game.puzzle.plan.placements == [hotel]
 }

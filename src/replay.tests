@@ -1,10 +1,30 @@
 // Presses the first keys after a box is solved, while its century plays through and afterward.
 import extra/term_ui as ui
+import ./lane { hotel, inn, kiln, silo }
+import ./plan { Placement }
 import ./typing {
-  backspace, ctrl_l, delete, down, press_at, render, resize_and_type, right, set_out, shift_right,
-  shift_tab, status, type_keys,
+  backspace, ctrl_l, delete, down, lane_app, press_at, render, resize_and_type, right, set_out,
+  shift_right, shift_tab, status, type_keys, up,
 }
 import ./village { bank, flats, only_in, shed, solved_village_1, theater, works }
+
+const beat = 900ms
+
+test "a solved century plays through once, and a key stops it" {
+  var app = lane_app([inn, hotel, kiln, Placement { ..silo, last: 0 }])
+  var session = ui.Session.new((80, 24)), eras = List<Int>()
+  session.send_keys("{up}{right} ")
+  for _ in 0..6 {
+    expect render(edit session, edit app).contains("Your answer reproduces every sketch.")
+    eras.push(app.game.era)
+    session.advance(beat)
+  }
+
+  expect eras == [0, 1, 2, 3, 3, 3]
+  _ = type_keys(edit app, "xxu")
+  expect app.is_replaying()
+  expect type_keys(edit app, down).contains("Your Inn:") and not app.is_replaying()
+}
 
 test "a key that would make a move only stops the replay, in whichever year that has reached" {
   (beats, year) = each((0, 1900), (1, 1933), (5, 2000))
@@ -12,7 +32,7 @@ test "a key that would make a move only stops the replay, in whichever year that
   var app = solved_village_1(), session = ui.Session.new((80, 24))
   for _ in 0..beats {
     _ = render(edit session, edit app)
-    session.advance(900ms)
+    session.advance(beat)
   }
 
   expect render(edit session, edit app).contains("Your plan for {year}")
@@ -54,7 +74,7 @@ test "a key with a modifier neither stops the replay nor counts as the first key
   var app = solved_village_1(), session = ui.Session.new((80, 24))
   _ = resize_and_type(edit session, edit app, (80, 24), each(shift_tab, shift_right, ctrl_l))
   for year in [1933, 1966, 2000] {
-    session.advance(900ms)
+    session.advance(beat)
     screen = render(edit session, edit app)
     expect screen.contains("Your plan for {year}")
     expect status(screen).starts_with("Your answer reproduces every sketch.")

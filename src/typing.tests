@@ -21,6 +21,26 @@ pub const shift_tab = "\x1b[Z"
 pub const shift_right = "\x1b[1;2C"
 pub const ctrl_l = "\x0c"
 
+// For tests that press keys at random. None of them opens a new box.
+pub const common_keys = [
+  up,
+  down,
+  left,
+  right,
+  escape,
+  "\r",
+  "\t",
+  " ",
+  "<",
+  ">",
+  "f",
+  "x",
+  "u",
+  "h",
+  "?",
+  "q",
+]
+
 pub fn render(edit session: ui.Session, edit app: App) -> Text {
   session.render((edit provider) => with ui.View = edit provider { show(edit app) }).text()
 }
