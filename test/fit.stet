@@ -1,8 +1,5 @@
 // Solves a capital in the built program, PROGRAM, with f for every span, and times those keys.
-import exec
-import settings
-import extra/tui
-import ./watching { press, read_to_end, send, wait_for }
+import ./watching { program, start }
 
 const order = "RR<RR<RRR<"
 
@@ -23,22 +20,9 @@ const pieces = [
 ]
 
 fn main() {
-  program = settings.program("PROGRAM") else panic("PROGRAM isn't set")
-  options = exec.Start {
-    input: :terminal,
-    output: :terminal,
-    rows: 24,
-    columns: 80,
-    input_permit: exec.any_input(),
-  }
-
-  :started(child) = exec.start("{program} capital 7087", options) else panic("it didn't start")
-  terminal = Exec.stream(child, :input) else panic("it has no terminal")
-  var screen = tui.Pane.new(80, 24, 0)
-  wait_for(terminal, edit screen, "Sketch A, dated 1900")
-  send(terminal, order)
-  for (keys, story) in pieces { press(terminal, edit screen, "{keys}f", story) }
-  send(terminal, "q")
-  read_to_end(terminal)
-  if not exec.wait_for_end(child) is :exited(0) { panic("it didn't end cleanly") }
+  var game = start("{program()} capital 7087")
+  game.send(order)
+  for (keys, story) in pieces { game.press("{keys}f", story) }
+  game.send("q")
+  game.wait_for_exit(0)
 }

@@ -1,9 +1,6 @@
 // Solves a capital in the built program, PROGRAM, and times the keys of its record. Of the boxes
 // that can come up at random, this is among those whose searches take longest.
-import exec
-import settings
-import extra/tui
-import ./watching { press, read_to_end, send, wait_for }
+import ./watching { program, start }
 
 const solution = [
   "RR<RR<RRR<",             // the order
@@ -25,35 +22,20 @@ const pieces = 12
 const years = [1900, 1914, 1928, 1942, 1957, 1971, 1985, 2000]
 
 fn main() {
-  program = settings.program("PROGRAM") else panic("PROGRAM isn't set")
-  options = exec.Start {
-    input: :terminal,
-    output: :terminal,
-    rows: 24,
-    columns: 80,
-    input_permit: exec.any_input(),
-  }
-
-  :started(child) = exec.start("{program} capital 7087", options) else panic("it didn't start")
-  terminal = Exec.stream(child, :input) else panic("it has no terminal")
-  var screen = tui.Pane.new(80, 24, 0)
-  wait_for(terminal, edit screen, "Sketch A, dated 1900")
-  send(terminal, solution.join(""))
-  wait_for(terminal, edit screen, "Solved! 8 of 8 match")
-  press(terminal, edit screen, "r{"L".repeat(years.size)}", "0 right, 0 wrong")
+  var game = start("{program()} capital 7087")
+  game.send(solution.join(""))
+  game.wait_for("Solved! 8 of 8 match")
+  game.press("r{"L".repeat(years.size)}", "0 right, 0 wrong")
 
   // A reply and both swaps are tried in every year. The arrow after them shows that they're done.
   for _ in 0..pieces {
-    for year in years[1..] {
-      press(terminal, edit screen, "c \rR", "Your plan for {year}")
-    }
+    for year in years[1..] { game.press("c \rR", "Your plan for {year}") }
 
-    press(terminal, edit screen, "c \rD{"L".repeat(years.size)}", "Your plan for 1900")
+    game.press("c \rD{"L".repeat(years.size)}", "Your plan for 1900")
   }
 
-  wait_for(terminal, edit screen, "wrong, 0 left")
-  press(terminal, edit screen, "r", "Solved! 8 of 8 match")
-  send(terminal, "q")
-  read_to_end(terminal)
-  if not exec.wait_for_end(child) is :exited(0) { panic("it didn't end cleanly") }
+  game.wait_for("wrong, 0 left")
+  game.press("r", "Solved! 8 of 8 match")
+  game.send("q")
+  game.wait_for_exit(0)
 }
