@@ -151,7 +151,12 @@ fn App.attempt(edit self, action: Action) {
 fn App.perform(edit self, action: Action) {
   claim if is_in_play(old @game.puzzle) { is_in_play(@game.puzzle) }
   claim if fails { self == old self }
-  claim if old @notice is none { @notice is not some(:refused(_)) }
+  claim if (old self).offers(action) {
+    replies_are_kept_and_exact(old self, self)
+      and if old @notice is none { notice_is_true(old self, self) }
+  }
+
+  claim keeps_to_its_kind(old self, action, self)
 
   match action {
     :move(move) => @make_move(move)

@@ -1,7 +1,7 @@
 // What the sketches say about one building, whatever order they're in.
 import ./buildings { Building }
 import ./plan { Era, Lot, Placement, Plan, lots_per_street }
-import ./puzzle { Puzzle, is_right_answer, reproduces }
+import ./puzzle { is_right_answer, reproduces }
 import ./shoebox { Sketch, is_moved, is_order }
 import ./skyline { Picture, fills, seen_at, spot_count, stroke_at }
 
@@ -107,23 +107,6 @@ pub fn findings(sketches: [Sketch], building: Building) -> List<Finding> {
       Finding.unknown
     }
   })
-}
-
-// Returns the positions of the first and the last sketch that show the building, if any does.
-pub fn first_and_last_seen(sketches: [Sketch], building: Building) -> (Era, Era)? {
-  claim (result is not none) == is_ever_seen(sketches, building)
-  claim if result is some((first, last)) {
-    first <= last < sketches.size
-      and skyline.shows(sketches[first].picture, building)
-      and skyline.shows(sketches[last].picture, building)
-      and every era in 0..sketches.size {
-        if skyline.shows(sketches[era].picture, building) { first <= era <= last }
-      }
-  }
-
-  first = try sketches.find_where(sketch => skyline.shows(sketch.picture, building))
-  last = try sketches.find_last_where(sketch => skyline.shows(sketch.picture, building))
-  (first, last)
 }
 
 // Three sketches that can't be in this order, since the building would have to go up twice.
@@ -308,89 +291,4 @@ pub proof fn one_lot_is_the_right_one(
   prove every other in 0..lots_per_street {
     could_be_on(sketches, building, other) == possible_lots(sketches, building).has(other)
   }
-}
-
-// A right answer stays right if one building's span is cut down to its first and last sightings.
-pub proof fn a_fit_keeps_it_solved(before: Puzzle, fitted: Plan, was: Placement, now: Placement) {
-  spec sketches = before.shoebox.sketches
-
-  require before.plan.placements.has(was), fitted.placements.has(now)
-  require (now.building, now.street, now.lot) == (was.building, was.street, was.lot)
-  require every other: Placement {
-    other.building == was.building
-      or before.plan.placements.has(other) == fitted.placements.has(other)
-  }
-
-  require first_and_last_seen(sketches, was.building) == (now.first, now.last)
-
-  claim if before.is_solved() { Puzzle { ..before, plan: fitted }.is_solved() }
-
-  if before.is_solved() {
-    prove was.first <= now.first and now.last <= was.last
-    prove every era in 0..sketches.size {
-      every spot in 0..spot_count {
-        seen_at(fitted.placements, era, spot) == seen_at(before.plan.placements, era, spot)
-      }
-    } by {
-      skyline.unseen_years_can_go(before.plan, fitted, was, now, era, spot)
-    }
-  }
-}
-
-pub spec fn is_between_sightings(sketches: [Sketch], building: Building, era: Era) -> Bool {
-  any before in 0..sketches.size {
-    any after in 0..sketches.size {
-      before <= era <= after
-        and skyline.shows(sketches[before].picture, building)
-        and skyline.shows(sketches[after].picture, building)
-    }
-  }
-}
-
-// `answer` is right in the player's order, and has each of the player's pieces in the same place.
-spec fn has_places_of(puzzle: Puzzle, answer: Plan) -> Bool {
-  sketches = puzzle.shoebox.sketches
-  is_right = every era in 0..sketches.size {
-    reproduces(answer.placements, era, sketches[era].picture)
-  }
-
-  is_right and every piece in puzzle.plan.placements {
-    answer.find(piece.building) is some(right)
-      and (right.street, right.lot) == (piece.street, piece.lot)
-  }
-}
-
-// Only the years can be wrong.
-pub spec fn has_right_places(puzzle: Puzzle) -> Bool {
-  opaque
-  any answer: Plan { has_places_of(puzzle, answer) }
-}
-
-// A right answer has a building standing between any two of its sightings. So two buildings that it
-// puts on one lot are never both between sightings in the same year.
-pub proof fn right_places_only_clash_unseen(puzzle: Puzzle, was: Placement, now: Placement) {
-  spec sketches = puzzle.shoebox.sketches
-
-  require puzzle.plan.placements.has(was)
-  require (now.building, now.street, now.lot) == (was.building, was.street, was.lot)
-  require first_and_last_seen(sketches, was.building) == (now.first, now.last)
-
-  claim if has_right_places(puzzle) and puzzle.plan.obstacle(now) is some(other) {
-    not is_between_sightings(sketches, other.building, max(now.first, other.first))
-  }
-
-  if puzzle.plan.obstacle(now) is some(other) {
-    spec era = max(now.first, other.first)
-    prove every answer: Plan {
-      if has_places_of(puzzle, answer) { not is_between_sightings(sketches, other.building, era) }
-    } by {
-      stands_between_sightings(sketches, answer, now.building, era)
-      stands_between_sightings(sketches, answer, other.building, era)
-    }
-  }
-}
-
-proof fn stands_between_sightings(sketches: [Sketch], answer: Plan, building: Building, era: Era) {
-  require every at in 0..sketches.size { reproduces(answer.placements, at, sketches[at].picture) }
-  claim if is_between_sightings(sketches, building, era) { answer.has_standing(building, era) }
 }

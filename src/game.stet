@@ -1,5 +1,7 @@
 // A puzzle in play: what's selected, what's in hand, and the moves that a player can make. This
 // module knows nothing about the screen.
+part fit, proofs/fit
+
 import ./buildings { Building }
 import ./evidence
 import ./fairness { can_be_given, is_fair }
@@ -238,96 +240,6 @@ pub fn Game.toggle_era(edit self) {
   placement = @puzzle.plan.find(@building()) else return @pick_up()
   if placement.first == @era == placement.last { return @remove() }
   @place(placement.toggled(@era) else fail Refusal.span_would_break(placement.building))
-}
-
-// Has the selected building stand from the first sketch that shows it to the last. A span is never
-// broken, so that includes any years between in which it's unseen.
-pub fn Game.fit_years(edit self) {
-  spec before = old @puzzle.plan
-  spec building = (old self).building()
-  spec sketches = old @puzzle.shoebox.sketches
-
-  // It stands in every year whose sketch shows it, and its span begins and ends with such a year.
-  claim if succeeds {
-    every era in 0..sketches.size {
-      if skyline.shows(sketches[era].picture, building) { @puzzle.plan.has_standing(building, era) }
-    }
-  }
-
-  claim if succeeds {
-    @puzzle.plan.find(building) is some(piece)
-      and skyline.shows(sketches[piece.first].picture, building)
-      and skyline.shows(sketches[piece.last].picture, building)
-  }
-
-  // Nothing changes but its years, and if they don't, there's no move to undo.
-  claim @puzzle == Puzzle { ..old @puzzle, plan: @puzzle.plan }
-    and (@era, @selected, @held) == (old @era, old @selected, old @held)
-  claim every other: Placement {
-    other.building == building or @puzzle.plan.placements.has(other) == before.placements.has(other)
-  }
-
-  claim if before.find(building) is some(was) {
-    @puzzle.plan.find(building) is some(now) and (now.street, now.lot) == (was.street, was.lot)
-  }
-
-  claim if @puzzle.plan.find(building) == before.find(building) { self == old self }
-
-  // It's only refused if the building isn't on the plan, or would share a lot.
-  claim fails
-    == (before.find(building) is none
-      or (before.find(building) is some(piece)
-        and evidence.first_and_last_seen(sketches, building) is some((first, last))
-        and before.obstacle(Placement { ..piece, first, last }) is not none))
-
-  // It blames the other building's years just when no sketch up to that year shows it, or none from
-  // that year on.
-  claim if fails :needs_trimming(other, era) {
-    not evidence.is_between_sightings(sketches, other, era)
-  }
-
-  claim if fails :lot_taken(other, era) { evidence.is_between_sightings(sketches, other, era) }
-
-  // So once the order and every place are right, a refusal never makes a place look wrong.
-  claim if fails and before.find(building) is not none and evidence.has_right_places(old @puzzle) {
-    fails :needs_trimming(_, _)
-  }
-
-  // Once the order is right, a fit gives it no year that a right answer doesn't.
-  claim if succeeds {
-    every answer: Plan {
-      if every era in 0..sketches.size {
-        reproduces(answer.placements, era, sketches[era].picture)
-      } {
-        every era in 0..sketches.size {
-          if @puzzle.plan.has_standing(building, era) { answer.has_standing(building, era) }
-        }
-      }
-    }
-  }
-
-  // Nor does it spoil a right answer, though it drops years in which the building may be hidden.
-  claim if (old @puzzle).is_solved() { @puzzle.is_solved() }
-
-  piece = @puzzle.plan.find(@building()) else fail Refusal.not_on_plan(@building())
-  (first, last) = @first_and_last_seen(piece.building)
-  fitted = Placement { ..piece, first, last }
-  proof evidence.right_places_only_clash_unseen(@puzzle, piece, fitted)
-  if fitted != piece {
-    @place(fitted) catch :lot_taken(occupant, era) { fail @blocked_fit(occupant, era) }
-  }
-
-  proof evidence.a_fit_keeps_it_solved(old @puzzle, @puzzle.plan, piece, fitted)
-}
-
-fn Game.first_and_last_seen(self, building: Building) -> (Era, Era) {
-  evidence.first_and_last_seen(@puzzle.shoebox.sketches, building)
-    else panic("every piece shows in some sketch")
-}
-
-fn Game.blocked_fit(self, occupant: Building, era: Era) -> Refusal {
-  (first, last) = @first_and_last_seen(occupant)
-  if first <= era <= last { :lot_taken(occupant, era) } else { :needs_trimming(occupant, era) }
 }
 
 pub fn Game.remove(edit self) {

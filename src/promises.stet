@@ -66,3 +66,25 @@ spec fn replies_are_kept_and_exact(before: App, after: App) -> Bool {
       }
     }
 }
+
+// The rest is what `App.perform` promises, which those proofs rely on.
+spec fn App.offers(self, action: Action) -> Bool {
+  match action {
+    :swap_street | :swap_year => @screen is :record
+    :open_box(_) => @dialog is some(:new_box)
+    else => true
+  }
+}
+
+// Which actions can change the answer, and how they leave the screen and the hand if they do.
+spec fn keeps_to_its_kind(before: App, action: Action, after: App) -> Bool {
+  is_same_answer = after.game.puzzle == before.game.puzzle
+  is_same_view = after.screen == before.screen and after.dialog == before.dialog
+  match action {
+    :move(_) | :swap_street | :swap_year =>
+      is_same_view and (is_same_answer or after.game.held == before.game.held)
+    :undo | :put_down => is_same_view and (is_same_answer or after.game.held is none)
+    :open_box(_) => after.screen is :desk and after.dialog is none and after.game.held is none
+    else => is_same_answer and if before.game.held is none { after.game.held is none }
+  }
+}
