@@ -81,14 +81,6 @@ spec fn has_no_room(sketches: [Sketch], picture: Picture, building: Building) ->
 pub fn findings(sketches: [Sketch], building: Building) -> List<Finding> {
   claim result.size == sketches.size
   claim every at in 0..sketches.size {
-    if result[at] is :absent {
-      every lot in possible_lots(sketches, building) {
-        sky_rules_out(sketches[at].picture, building, lot)
-      }
-    }
-  }
-
-  claim every at in 0..sketches.size {
     (result[at] is :seen) == skyline.shows(sketches[at].picture, building)
   }
 

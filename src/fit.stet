@@ -56,7 +56,7 @@ fn fitted(sketches: [Sketch], piece: Placement) -> Placement {
 
   // Once the order is right, it has no year that a right answer doesn't.
   claim every answer: Plan {
-    if every era in 0..sketches.size { reproduces(answer.placements, era, sketches[era].picture) } {
+    if reproduces_all(answer, sketches) {
       every era in 0..sketches.size {
         if result.stands_in(era) { answer.has_standing(piece.building, era) }
       }
@@ -132,12 +132,7 @@ spec fn is_fitted_piece(puzzle: Puzzle, wanted: Placement) -> Bool {
 
 // `answer` is right in the player's order, and has each of the player's pieces in the same place.
 spec fn has_places_of(puzzle: Puzzle, answer: Plan) -> Bool {
-  sketches = puzzle.shoebox.sketches
-  is_right = every era in 0..sketches.size {
-    reproduces(answer.placements, era, sketches[era].picture)
-  }
-
-  is_right and every piece in puzzle.plan.placements {
+  reproduces_all(answer, puzzle.shoebox.sketches) and every piece in puzzle.plan.placements {
     answer.find(piece.building) is some(right)
       and (right.street, right.lot) == (piece.street, piece.lot)
   }

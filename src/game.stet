@@ -6,7 +6,7 @@ import ./buildings { Building }
 import ./evidence
 import ./fairness { can_be_given, is_fair }
 import ./plan { Era, Lot, Placement, Plan, Street, lots_per_street }
-import ./puzzle { Puzzle, reproduces }
+import ./puzzle { Puzzle, reproduces, reproduces_all }
 import ./shoebox { Sketch }
 import ./skyline { Spot, seen_at, spot_count }
 

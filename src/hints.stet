@@ -6,7 +6,7 @@ import ./buildings { Building }
 import ./evidence { Gap }
 import ./fairness { can_be_given, has_no_gaps, is_fair }
 import ./plan { Era, Plan }
-import ./puzzle { Puzzle, differences, is_right_answer, reproduces }
+import ./puzzle { Puzzle, differences, is_right_answer, unmoved }
 import ./shoebox { is_order }
 import ./skyline { Spot, fills }
 
@@ -42,7 +42,7 @@ spec fn is_behind(town: Plan, far: Building, near: Building, era: Era) -> Bool {
 // hold of the player's own.
 pub spec fn Hint.holds_of(self, puzzle: Puzzle, order: [Int], answer: Plan) -> Bool {
   (building, era, own) = (@building, @era, puzzle.plan)
-  is_sorted = order == range_list(0, puzzle.shoebox.sketches.size)
+  is_sorted = order == unmoved(puzzle)
   match @mistake {
     :out_of_order(gap) => era == gap.absent
       and gap.before < era < gap.after < order.size

@@ -25,6 +25,14 @@ pub spec fn reproduces(placements: [Placement], era: Era, sketch: Picture) -> Bo
   every spot in 0..spot_count { seen_at(placements, era, spot) == sketch[spot] }
 }
 
+// The plan is right for the sketches in the order that they're in.
+pub spec fn reproduces_all(answer: Plan, sketches: [Sketch]) -> Bool {
+  every era in 0..sketches.size { reproduces(answer.placements, era, sketches[era].picture) }
+}
+
+// The order that leaves each sketch where the player has it.
+pub spec fn unmoved(puzzle: Puzzle) -> [Int] { range_list(0, puzzle.shoebox.sketches.size) }
+
 // Putting the sketches in this order, with this plan, would solve the puzzle.
 pub spec fn is_right_answer(sketches: [Sketch], order: [Int], answer: Plan) -> Bool {
   is_order(order, sketches.size) and every era in 0..sketches.size {
@@ -40,9 +48,7 @@ pub fn Puzzle.matches(self, era: Era) -> Bool {
 }
 
 pub fn Puzzle.is_solved(self) -> Bool {
-  claim result == every era in 0..@shoebox.sketches.size {
-    reproduces(@plan.placements, era, @shoebox.sketches[era].picture)
-  }
+  claim result == reproduces_all(@plan, @shoebox.sketches)
 
   for era in 0..@shoebox.sketches.size {
     if not @matches(era) { return false }

@@ -9,7 +9,7 @@ import ./evidence { Finding }
 import ./fairness { can_be_given }
 import ./hints { is_in_play }
 import ./plan { Era, Placement, Plan, Street, street_count }
-import ./puzzle { Puzzle, is_right_answer, reproduces }
+import ./puzzle { Puzzle, is_right_answer, reproduces_all, unmoved }
 import ./search { Candidate, Distance, exact_total, is_pick }
 import ./shoebox { Sketch }
 import ./skyline { Picture, Spot, fills, seen_at, spot_count, stroke_at }
@@ -20,9 +20,7 @@ pub spec fn is_won(puzzle: Puzzle) -> Bool { is_in_play(puzzle) and puzzle.is_so
 // The player could put this answer on the plan, and the box would be solved.
 pub spec fn is_rival(puzzle: Puzzle, answer: Plan) -> Bool {
   can_be_given(answer, puzzle.pieces, puzzle.shoebox.sketches.size)
-    and every era in 0..puzzle.shoebox.sketches.size {
-      reproduces(answer.placements, era, puzzle.shoebox.sketches[era].picture)
-    }
+    and reproduces_all(answer, puzzle.shoebox.sketches)
 }
 
 // Sorting the sketches another way gives no more right answers.

@@ -51,6 +51,6 @@ proof fn right_places_only_clash_unseen(puzzle: Puzzle, now: Placement) {
 }
 
 proof fn stands_between_sightings(sketches: [Sketch], answer: Plan, building: Building, era: Era) {
-  require every at in 0..sketches.size { reproduces(answer.placements, at, sketches[at].picture) }
+  require reproduces_all(answer, sketches)
   claim if is_between_sightings(sketches, building, era) { answer.has_standing(building, era) }
 }

@@ -1,8 +1,6 @@
 // Why a hint is true of every right answer.
 part of hints
 
-spec fn unmoved(puzzle: Puzzle) -> [Int] { range_list(0, puzzle.shoebox.sketches.size) }
-
 spec fn is_in_order(puzzle: Puzzle) -> Bool {
   has_no_gaps(puzzle.shoebox.sketches, puzzle.pieces, unmoved(puzzle))
 }

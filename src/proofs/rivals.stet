@@ -73,8 +73,6 @@ proof fn spans_overlap_by(a: Placement, b: Placement, eras: Int) {
       - 2 * years_within(max(a.first, b.first), min(a.last, b.last), eras)
 }
 
-spec fn unmoved(puzzle: Puzzle) -> [Int] { range_list(0, puzzle.shoebox.sketches.size) }
-
 // A right answer has every piece, on the player's lot, and with a span that suits the sketches.
 proof fn has_every_piece(puzzle: Puzzle, answer: Plan, building: Building) {
   require is_won(puzzle), is_rival(puzzle, answer), puzzle.pieces.has(building)
