@@ -3,9 +3,9 @@
 import extra/tui { Frame, Style }
 import ./evidence
 import ./game { Game }
-import ./ledger
 import ./panels { faint, panel_rows, panel_stride, plain, strong }
 import ./skyline
+import ./words
 
 const sketches_across = 3
 
@@ -25,7 +25,7 @@ pub fn draw(game: Game, columns: Size, rows: Size) -> Frame {
     var panel =
       panels.picture_panel(title.pad_end(skyline.width), title_style, sketches[era].picture)
 
-    note = " {game.building().title}: {ledger.caption(findings[era])} "
+    note = " {game.building().title}: {words.caption(findings[era])} "
     note_style = match findings[era] {
       :seen => panels.wash(game.building())
       :unknown => plain

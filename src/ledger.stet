@@ -1,16 +1,15 @@
 // Draws the lower half of the desk: a timeline with a row for each building, and a portrait of the
 // selected one.
 import extra/tui { Frame, Run, Style }
-import ./evidence { Finding }
+import ./evidence
 import ./buildings { Building }
 import ./game { Game }
 import ./panels { bad, centered, faint, good, plain, strong, wash }
-import ./plan { Era, Placement, Plan }
-import ./puzzle { is_right_answer }
+import ./plan { Era, Placement }
 import ./record { Record, Reply }
 import ./rivals { Rivals }
-import ./shoebox { Sketch }
 import ./skyline { Picture }
+import ./words
 
 const header_rows = 2
 const name_column = 2
@@ -19,28 +18,6 @@ const timeline_column = 22
 const era_columns = 5
 const portrait_column = 64
 const portrait_columns = 15
-
-pub table caption(finding: Finding) -> Str {
-  :seen    => "in view"
-  :absent  => "not there"
-  :unknown => "may be hidden"
-}
-
-// If any right answer has a building standing, its caption leaves room for that.
-pub proof fn hidden_is_never_called_absent(
-  sketches: [Sketch],
-  order: [Int],
-  answer: Plan,
-  building: Building,
-  era: Era,
-) {
-  require is_right_answer(sketches, order, answer),
-    era < sketches.size,
-    answer.has_standing(building, era)
-  claim caption(evidence.findings(sketches, building)[order[era]]) is "in view" | "may be hidden"
-
-  evidence.findings_are_true(sketches, order, answer, building, era)
-}
 
 // What the timeline says of one building.
 data Row { place: Text, years: List<Run> }
@@ -138,7 +115,7 @@ fn draw_header(edit frame: Frame, game: Game) {
 
 fn address(piece: Placement) -> Text {
   last_lot = if piece.building.lots > 1 { "-{piece.lot + piece.building.lots}" } else { "" }
-  "{panels.street_name(piece.street)} {piece.lot + 1}{last_lot}"
+  "{words.street_name(piece.street)} {piece.lot + 1}{last_lot}"
 }
 
 // `skylines` has the picture that the player's answer gives for each year.
@@ -216,7 +193,7 @@ fn draw_portrait(edit frame: Frame, game: Game) {
   }
 
   finding = evidence.findings(game.puzzle.shoebox.sketches, building)[game.era]
-  lines = ["In sketch {game.sketch().letter}:", Text(caption(finding))]
+  lines = ["In sketch {game.sketch().letter}:", Text(words.caption(finding))]
   for row, line in lines {
     frame.put(portrait_column, skyline.height + 1 + row, centered(line, portrait_columns), plain)
   }

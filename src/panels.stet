@@ -5,6 +5,7 @@ import ./buildings { Building, lot_width }
 import ./game { Game }
 import ./plan { Placement, Street, lots_per_street, street_count }
 import ./skyline { Picture, Spot, Stroke, height, width }
+import ./words
 
 pub const panel_rows = height + 2
 
@@ -30,12 +31,6 @@ const wrong = Style { color: red_ink, background: paper, reverse: true }
 
 pub fn wash(building: Building) -> Style {
   Style { color: ink, background: :numbered(building.wash) }
-}
-
-pub table street_name(street: Street) -> Str {
-  0    => "front"
-  1    => "middle"
-  else => "back"
 }
 
 pub fn centered(text: Str, columns: Int, fill: Str = " ") -> Text {
@@ -119,7 +114,7 @@ pub fn plan_panel(game: Game) -> Frame {
       panel.put(lot * lot_width, row + 1, "└   ┘", pencil)
     }
 
-    road = centered(" {street_name(street)} street ", width, "-")
+    road = centered(" {words.street_name(street)} street ", width, "-")
     panel.put(0, row + 2, road, Style { color: ink, background: :numbered(187) })
   }
 

@@ -115,24 +115,20 @@ fn status_line(app: App) -> (Text, Style) {
   match app.notice {
     some(:refused(reason)) => return (words.refusal(app.game, reason), bad)
     some(:hint(hint)) => return (words.hint(app.game, hint), Style { color: :cyan, bold: true })
-    some(:solved) =>
-      return ("Your answer reproduces every sketch. r opens the record, n a new box.", good)
+    some(:solved) => return (words.solved, good)
     some(:swapped(count)) => return (words.swap(count), good)
     none => {}
   }
 
   if app.game.held is some(held) {
-    occupant = app.game.puzzle.plan.obstacle(held)
-      else return (
-        "Move the {held.building.title} on the plan. Nearer streets hide farther ones.",
-        plain,
-      )
+    occupant =
+      app.game.puzzle.plan.obstacle(held) else return (words.carrying(held.building), plain)
     return (words.refusal(app.game, game.lot_taken(held, occupant)), bad)
   }
 
   match app.screen {
     :desk => (words.life_story(app.game), plain)
-    :gallery => ("Put the sketches in an order in which no building has to go up twice.", plain)
+    :gallery => (words.sorting, plain)
     :record => match app.record.find(app.game.building(), app.game.era) {
       some(reply) => (words.verdict(app.game, reply), if reply.is_right() { good } else { bad })
       none => (words.entry(app.game), plain)

@@ -1,11 +1,25 @@
-// The sentences on the status line, and the one for leaving a box. Each fits one row of the page.
+// The sentences on the status line, the one for leaving a box, and the words for streets and
+// findings. Each fits one row of the page.
+part proofs/words
+
+import ./buildings { Building }
 import ./deal { BoxNumber, Level }
 import ./evidence { Finding }
 import ./game { Game, Refusal }
 import ./hints { Hint }
-import ./panels { street_name }
+import ./plan { Era, Plan, Street }
+import ./puzzle { is_right_answer }
 import ./record { Reply }
 import ./rivals { Rivals }
+import ./shoebox { Sketch }
+
+pub const solved = "Your answer reproduces every sketch. r opens the record, n a new box."
+
+pub const sorting = "Put the sketches in an order in which no building has to go up twice."
+
+pub fn carrying(building: Building) -> Text {
+  "Move the {building.title} on the plan. Nearer streets hide farther ones."
+}
 
 pub fn refusal(game: Game, reason: Refusal) -> Text {
   match reason {
@@ -102,4 +116,16 @@ pub fn hint(game: Game, found: Hint) -> Text {
     :in_place_of(other) =>
       "In sketch {letter}, the {title} stood behind the {other.title}, or not at all."
   }
+}
+
+pub table caption(finding: Finding) -> Str {
+  :seen    => "in view"
+  :absent  => "not there"
+  :unknown => "may be hidden"
+}
+
+pub table street_name(street: Street) -> Str {
+  0    => "front"
+  1    => "middle"
+  else => "back"
 }
