@@ -2,11 +2,12 @@
 import extra/term_ui as ui
 import extra/tui { Frame, Run, Style }
 import ./app { App, Window }
+import ./desk_timeline
 import ./dialogs
 import ./gallery
 import ./game
-import ./ledger
 import ./panels { bad, faint, good, panel_stride, plain, strong }
+import ./record_timeline
 import ./words
 
 const page_columns = 80
@@ -103,9 +104,9 @@ fn draw_desk(edit frame: Frame, app: App) {
   top = 1 + panels.panel_rows
   rows = frame.rows - top - footer_rows
   timeline = if app.screen is :record {
-    ledger.draw_record(current, app.record, page_columns, rows)
+    record_timeline.draw(current, app.record, page_columns, rows)
   } else {
-    ledger.draw(current, page_columns, rows)
+    desk_timeline.draw(current, page_columns, rows)
   }
 
   frame.put_frame(0, top, timeline)
