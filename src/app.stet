@@ -3,9 +3,9 @@ part promises
 
 import extra/tui { Key, Mods }
 import ./deal { BoxNumber, Level }
-import ./fairness { can_be_given }
+import ./fairness { can_be_given, is_in_play }
 import ./game { Game, Refusal }
-import ./hints { Hint, is_in_play }
+import ./hints { Hint }
 import ./keys { Action, Mode, Move }
 import ./plan { Placement, Plan }
 import ./record { Record, Truth }

@@ -3,7 +3,7 @@ import ./buildings { Building }
 import ./plan { Era, Lot, Placement, Plan, lots_per_street }
 import ./puzzle { is_right_answer, reproduces }
 import ./shoebox { Sketch, is_moved, is_order }
-import ./skyline { Picture, fills, seen_at, spot_count, stroke_at }
+import ./skyline { Picture, seen_at, spot_count, stroke_at }
 
 // Only open sky shows that a building is absent. Not seeing it leaves that unknown.
 pub type Finding = seen | absent | unknown
@@ -52,7 +52,7 @@ pub fn possible_lots(sketches: [Sketch], building: Building) -> List<Lot> {
   })
 }
 
-spec fn could_be_on(sketches: [Sketch], building: Building, lot: Int) -> Bool {
+spec fn could_be_on_lot(sketches: [Sketch], building: Building, lot: Int) -> Bool {
   0 <= lot <= lots_per_street - building.lots
     and every sketch in sketches { lines_up(sketch.picture, building, lot) }
 }
@@ -65,7 +65,7 @@ pub spec fn is_ever_seen(sketches: [Sketch], building: Building) -> Bool {
 pub spec fn has_one_lot(sketches: [Sketch], building: Building) -> Bool {
   is_ever_seen(sketches, building) and every lot in 0..lots_per_street {
     every other in 0..lot {
-      not (could_be_on(sketches, building, lot) and could_be_on(sketches, building, other))
+      not (could_be_on_lot(sketches, building, lot) and could_be_on_lot(sketches, building, other))
     }
   }
 }
@@ -73,7 +73,7 @@ pub spec fn has_one_lot(sketches: [Sketch], building: Building) -> Bool {
 // Wherever the sketches allow the building to be, this picture has open sky in its way.
 spec fn has_no_room(sketches: [Sketch], picture: Picture, building: Building) -> Bool {
   every lot in 0..lots_per_street {
-    if could_be_on(sketches, building, lot) { sky_rules_out(picture, building, lot) }
+    if could_be_on_lot(sketches, building, lot) { sky_rules_out(picture, building, lot) }
   }
 }
 
@@ -248,7 +248,7 @@ pub proof fn order_changes_no_finding(
   claim has_one_lot(after, building) == has_one_lot(before, building)
 
   prove every lot in 0..lots_per_street {
-    could_be_on(after, building, lot) == could_be_on(before, building, lot)
+    could_be_on_lot(after, building, lot) == could_be_on_lot(before, building, lot)
   }
 }
 
@@ -258,7 +258,7 @@ pub proof fn one_possible_lot(sketches: [Sketch], building: Building) {
   claim has_one_lot(sketches, building)
 
   prove every lot in 0..lots_per_street {
-    could_be_on(sketches, building, lot) == possible_lots(sketches, building).has(lot)
+    could_be_on_lot(sketches, building, lot) == possible_lots(sketches, building).has(lot)
   }
 }
 
@@ -281,6 +281,6 @@ pub proof fn one_lot_is_the_right_one(
   }
 
   prove every other in 0..lots_per_street {
-    could_be_on(sketches, building, other) == possible_lots(sketches, building).has(other)
+    could_be_on_lot(sketches, building, other) == possible_lots(sketches, building).has(other)
   }
 }

@@ -2,7 +2,7 @@
 import ./buildings { Building }
 import ./evidence { findings, has_one_lot, leaves_gap }
 import ./plan { Placement, Plan }
-import ./puzzle { is_right_answer }
+import ./puzzle { Puzzle, is_right_answer }
 import ./shoebox { Sketch, is_moved, is_order }
 import ./skyline { Spot }
 
@@ -41,6 +41,12 @@ pub spec fn is_fair(sketches: [Sketch], pieces: [Building]) -> Bool {
   can_be_solved(sketches, pieces)
     and has_one_order(sketches, pieces)
     and every building in pieces { has_one_lot(sketches, building) }
+}
+
+// A fair box, with an answer that's made of its own pieces and years.
+pub spec fn is_in_play(puzzle: Puzzle) -> Bool {
+  is_fair(puzzle.shoebox.sketches, puzzle.pieces)
+    and can_be_given(puzzle.plan, puzzle.pieces, puzzle.shoebox.sketches.size)
 }
 
 // The harm that this rules out: two players who both solve a box never disagree about its order.

@@ -32,7 +32,7 @@ spec fn is_inside(puzzle: Puzzle, era: Era, selected: Size) -> Bool {
     and can_be_given(puzzle.plan, puzzle.pieces, puzzle.shoebox.sketches.size)
 }
 
-spec fn fits(piece: Placement, puzzle: Puzzle) -> Bool {
+spec fn is_piece_inside(piece: Placement, puzzle: Puzzle) -> Bool {
   puzzle.pieces.has(piece.building) and piece.last < puzzle.shoebox.sketches.size
 }
 
@@ -55,7 +55,7 @@ pub type Game {
   past: List<Snapshot> = [],
 }
   claim is_inside(@puzzle, @era, @selected)
-  claim if @held is some(piece) { fits(piece, @puzzle) }
+  claim if @held is some(piece) { is_piece_inside(piece, @puzzle) }
   claim every earlier in @past {
     is_inside(earlier.puzzle, earlier.era, earlier.selected)
       and is_same_box(earlier.puzzle, @puzzle)
@@ -218,7 +218,7 @@ pub fn lot_taken(wanted: Placement, occupant: Placement) -> Refusal {
 }
 
 fn Game.place(edit self, wanted: Placement) {
-  proved require fits(wanted, @puzzle)
+  proved require is_piece_inside(wanted, @puzzle)
 
   before = @snapshot()
   @puzzle.plan.place(wanted) catch taken { fail lot_taken(wanted, taken.occupant) }

@@ -4,11 +4,11 @@ part proofs/hints
 
 import ./buildings { Building }
 import ./evidence { Gap }
-import ./fairness { can_be_given, has_no_gaps, is_fair }
+import ./fairness { has_no_gaps, is_in_play }
 import ./plan { Era, Plan }
 import ./puzzle { Puzzle, differences, is_right_answer, unmoved }
 import ./shoebox { is_order }
-import ./skyline { Spot, fills }
+import ./skyline { Spot }
 
 pub type Mistake =
   // A sketch from which the building is absent is between two that show it.
@@ -23,12 +23,6 @@ pub type Mistake =
   | in_place_of(Building)
 
 pub data Hint { building: Building, era: Era, mistake: Mistake }
-
-// A fair box, with an answer that's made of its own pieces and years.
-pub spec fn is_in_play(puzzle: Puzzle) -> Bool {
-  is_fair(puzzle.shoebox.sketches, puzzle.pieces)
-    and can_be_given(puzzle.plan, puzzle.pieces, puzzle.shoebox.sketches.size)
-}
 
 spec fn is_behind(town: Plan, far: Building, near: Building, era: Era) -> Bool {
   town.find(far) is some(back)

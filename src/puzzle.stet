@@ -3,7 +3,7 @@
 import ./buildings { Building }
 import ./plan { Era, Placement, Plan }
 import ./shoebox { Shoebox, Sketch, is_moved, is_order }
-import ./skyline { Picture, Spot, fills, seen_at, spot_count }
+import ./skyline { Picture, Spot, seen_at, spot_count }
 
 // The player's answer is the order of `shoebox`, and `plan`.
 pub data Puzzle { shoebox: Shoebox, pieces: List<Building>, plan: Plan }

@@ -55,7 +55,7 @@ pub fn truth(puzzle: Puzzle, building: Building, era: Era) -> Truth {
   }
 }
 
-pub spec fn could_be_on(puzzle: Puzzle, building: Building, street: Street) -> Bool {
+pub spec fn could_be_on_street(puzzle: Puzzle, building: Building, street: Street) -> Bool {
   any answer: Plan {
     is_rival(puzzle, answer) and meets(answer, building, :on(street))
   }
@@ -67,7 +67,7 @@ const all_streets: List<Street> = List.filled_by(street_count, street => street)
 pub fn possible_streets(others: Rivals, building: Building) -> List<Street> {
   claim if is_won(others.puzzle) and others.puzzle.pieces.has(building) {
     every street in 0..street_count {
-      result.has(street) == could_be_on(others.puzzle, building, street)
+      result.has(street) == could_be_on_street(others.puzzle, building, street)
     }
   }
 
@@ -94,7 +94,7 @@ pub proof fn any_answer_has_the_same_record(
   }
 
   claim every street in 0..street_count {
-    could_be_on(mine, building, street) == could_be_on(yours, building, street)
+    could_be_on_street(mine, building, street) == could_be_on_street(yours, building, street)
   }
 }
 
@@ -121,9 +121,9 @@ pub fn on_next_street(puzzle: Puzzle, own: Placement) -> Plan? {
   spec next = (own.street + 1) % street_count
   spec last = (own.street + 2) % street_count
   claim if is_won(puzzle) and puzzle.plan.placements.has(own) {
-    if could_be_on(puzzle, own.building, next) {
+    if could_be_on_street(puzzle, own.building, next) {
       result is some(found) and is_nearest(found, puzzle, own.building, :on(next))
-    } else if could_be_on(puzzle, own.building, last) {
+    } else if could_be_on_street(puzzle, own.building, last) {
       result is some(found) and is_nearest(found, puzzle, own.building, :on(last))
     } else {
       result is none

@@ -6,8 +6,7 @@ part proofs/rivals
 
 import ./buildings { Building }
 import ./evidence { Finding }
-import ./fairness { can_be_given }
-import ./hints { is_in_play }
+import ./fairness { can_be_given, is_in_play }
 import ./plan { Era, Placement, Plan, Street, street_count }
 import ./puzzle { Puzzle, is_right_answer, reproduces_all, unmoved }
 import ./search { Candidate, Distance, exact_total, is_pick }

@@ -132,7 +132,7 @@ fn status_line(app: App) -> (Text, Style) {
     :gallery => (words.sorting, plain)
     :record => match app.record.find(app.game.building(), app.game.era) {
       some(reply) => (words.verdict(app.game, reply), if reply.is_right() { good } else { bad })
-      none => (words.entry(app.game), plain)
+      none => (words.record_entry(app.game), plain)
     }
   }
 }

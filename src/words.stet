@@ -67,7 +67,7 @@ fn doubt(finding: Finding) -> Str {
 }
 
 // What the record says of the selected building in the current year, if that has no reply.
-pub fn entry(game: Game) -> Text {
+pub fn record_entry(game: Game) -> Text {
   building = game.building()
   if record.is_question(game.puzzle, building, game.era) {
     return "Did the {building.title} stand in {game.year(game.era)}? s stood, a absent, c can't tell."
