@@ -8,7 +8,7 @@ import ./game { Game, Refusal }
 import ./hints { Hint }
 import ./keys { Action, Mode, Move }
 import ./plan { Placement, Plan }
-import ./record { Record, Truth }
+import ./record { Record }
 import ./rivals { is_won }
 
 // A notice lasts until a key with no modifier is pressed with the game in sight. So Shift-Tab, say,

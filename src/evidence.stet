@@ -3,7 +3,7 @@ import ./buildings { Building }
 import ./plan { Era, Lot, Placement, Plan, lots_per_street }
 import ./puzzle { is_right_answer, reproduces }
 import ./shoebox { Sketch, is_moved, is_order }
-import ./skyline { Picture, seen_at, spot_count, stroke_at }
+import ./skyline { Picture, spot_count, stroke_at }
 
 // Only open sky shows that a building is absent. Not seeing it leaves that unknown.
 pub type Finding = seen | absent | unknown

@@ -7,7 +7,6 @@ import ./evidence { Gap }
 import ./fairness { has_no_gaps, is_in_play }
 import ./plan { Era, Plan }
 import ./puzzle { Puzzle, differences, is_right_answer, unmoved }
-import ./shoebox { is_order }
 import ./skyline { Spot }
 
 pub type Mistake =
