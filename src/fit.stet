@@ -33,7 +33,6 @@ pub fn Game.fit_years(edit self) {
   claim if before.is_solved() { @puzzle.is_solved() }
 
   piece = @puzzle.plan.find(@building()) else fail Refusal.not_on_plan(@building())
-  prove before.plan.placements.has(piece)
   wanted = fitted(@puzzle.shoebox.sketches, piece)
   if wanted == piece { return }
   if fit_refusal(@puzzle, wanted) is some(reason) { fail reason }
