@@ -31,12 +31,13 @@
   gives the first and last of those years in which each building stood.
 - The second-oldest sketch may look just like the dated one.
 - The view has no perspective. A building's looks, and a sketch's letter, are no clue to its age.
-- Every building in a box shows in some sketch.
+- Every building in a box shows in some sketch, and at least one is hidden between two sightings.
 - "Not there" is only said when the sketch has open sky where some of the building would be, on
   whichever lot it could have stood. Otherwise an unseen building "may be hidden", even if more
   reasoning could rule that out.
 
 ### Moves and marks
+- Delete and Backspace do what `x` does, and `,` and `.` what `<` and `>` do.
 - Spans belong to years and not to sketches, so moving a sketch leaves the plan as it is.
 - Carrying a piece keeps its span. Trimming a span's only year takes the building off the plan. Apart
   from a swap, a move changes no building but the selected one.

@@ -127,7 +127,7 @@ screen, and don't rule out a panic.
 - **Hidden buildings.** If any right answer has a building standing in a sketch, its caption there is
   "in view" or "may be hidden".
 - **Boxes.** Every box that's dealt can be solved. It has just one order in which no building goes up
-  twice, and it's dealt in another.
+  twice. Every right answer has that order, and the box is dealt in another.
 - **Hints.** There's a hint just when your answer is wrong. It names a mistake that your answer has and
   no right answer has, and it agrees with the caption beside it.
 - **Moves.** No move loses a sketch or a piece, or shifts the dated sketch. One that's refused changes
